@@ -50,6 +50,8 @@ spec fn answers_in_time(state: State, event: Event, now: Duration) -> Bool {
 pub type App { pub readonly state: State = :closed, last_ticket: Ticket = 0 }
   claim if @state is :saving(save) { save.ticket == @last_ticket }
 
+pub fn App.new() -> App { App {} }
+
 // Every change to an app goes through here.
 pub fn App.handle(edit self, event: Event, now: Duration, policy: Policy) {
   // An app only comes to be recorded as saved by answering its current save in time, and such an

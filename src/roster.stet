@@ -1,0 +1,71 @@
+// All the apps, and a record of each transition. Apps change one at a time, so the rule about the
+// focus holds in the middle of a switch too.
+import ./app { App, Event, Policy, State, Ticket }
+
+// What the player can do.
+pub type Move = launch(Text) | overlay(Text) | dismiss | home
+
+pub type Ending = code(Int) | signal(Int) | unknown
+
+pub type Cause = player(Move) | acknowledged(Ticket) | timer | exit_of(Text, Ending)
+
+pub data Transition { at: Duration, name: Text, from: State, to: State, cause: Cause }
+
+pub type Roster {
+  pub readonly policy: Policy,
+  pub readonly apps: Map<Text, App> = Map(),
+  pub readonly transitions: List<Transition> = [],
+}
+  // At most one app holds the input focus.
+  claim every a, first in @apps {
+    every b, second in @apps {
+      a == b or not (first.state.has_focus() and second.state.has_focus())
+    }
+  }
+
+pub fn Roster.new(policy: Policy) -> Roster { Roster { policy } }
+
+pub fn Roster.state_of(self, name: Str) -> State {
+  if @apps.get(name) is some(found) { found.state } else { :closed }
+}
+
+pub fn Roster.apply(edit self, name: Text, event: Event, cause: Cause, now: Duration) {
+  // The focus has to be taken from its holder before it's given to another.
+  proved require if event is :show(role) and role.has_focus {
+    every other: Text { other == name or not @state_of(other).has_focus() }
+  }
+
+  claim every other: Text {
+    other == name or @state_of(other) == (old self).state_of(other)
+  }
+
+  claim @state_of(name).role() == match event {
+    :show(role) => some(role)
+    :leave | :exited => none
+    else => (old self).state_of(name).role()
+  }
+
+  // Each change is recorded, once and as it happened.
+  claim if @state_of(name) != (old self).state_of(name) {
+    @transitions
+      == old @transitions + [
+        Transition { at: now, name, from: (old self).state_of(name), to: @state_of(name), cause },
+      ]
+  }
+
+  edit subject = @apps.get_or_insert(name, App.new())
+  from = subject.state
+  subject.handle(event, now, @policy)
+  to = subject.state
+  if to != from {
+    @transitions.push(Transition { at: now, name, from, to, cause })
+  }
+}
+
+// Returns the transitions since the last call, oldest first.
+pub fn Roster.take_transitions(edit self) -> List<Transition> {
+  claim result == old @transitions and @transitions.is_empty()
+  claim identical(@apps, old @apps)
+
+  replace(edit @transitions, [])
+}

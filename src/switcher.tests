@@ -1,0 +1,62 @@
+import ./app { Save }
+
+fn after_moves(moves: [Move]) -> Switcher {
+  var switcher = Switcher.new(Policy { save_time: 2s })
+  for move in moves { switcher.play(move, 0s) }
+  switcher
+}
+
+fn Switcher.changed_apps(edit self) -> Text { @take_transitions().map(each => each.name).join(" ") }
+
+test "the departing app loses the focus before the next one gets it" {
+  var switcher = after_moves([:launch("game"), :launch("store"), :launch("game")])
+  expect switcher.changed_apps() == "game game store store game"
+  expect switcher.roster.state_of("store") == :saving(Save { ticket: 1, deadline: 2s })
+}
+
+test "an overlay covers the app in front, and gives the focus back when it's dismissed" {
+  var switcher = after_moves([:launch("game"), :overlay("menu")])
+  expect switcher.roster.state_of("game") == :shown(:covered) and switcher.screen.focus() == "menu"
+
+  switcher.play(:dismiss, 1s)
+  expect switcher.roster.state_of("game") == :shown(:foreground)
+  expect switcher.roster.state_of("menu") is :saving(_)
+}
+
+test "a second overlay replaces the first" {
+  switcher = after_moves([:launch("game"), :overlay("menu"), :overlay("chat")])
+  expect switcher.roster.state_of("menu") is :saving(_)
+  expect switcher.screen == Screen { front: "game", overlay: "chat" }
+}
+
+test "launching the overlay brings it to the front" {
+  switcher = after_moves([:launch("game"), :overlay("menu"), :launch("menu")])
+  expect switcher.roster.state_of("menu") == :shown(:foreground)
+  expect switcher.roster.state_of("game") is :saving(_)
+}
+
+test "going home sends both the app and its overlay away" {
+  var switcher = after_moves([:launch("game"), :overlay("menu"), :home])
+  expect switcher.screen.focus() is none and switcher.next_due() == 2s
+
+  switcher.acknowledge("menu", 1, 1s)
+  switcher.tick(2s)
+  expect switcher.roster.state_of("menu") is :frozen(:saved)
+  expect switcher.roster.state_of("game") is :frozen(:unsaved)
+  expect switcher.next_due() is none
+}
+
+test "a move that's already been made changes nothing" {
+  move = each(Move.launch("game"), :overlay("menu"), :home)
+  expect after_moves([move, move]).changed_apps() == after_moves([move]).changed_apps()
+}
+
+expect after_moves([:launch("game"), :overlay("game")]) fails :already_in_front
+expect after_moves([:launch("game"), :dismiss]) fails :no_overlay
+
+test "when one of two apps on the screen exits, the other has the focus" {
+  (gone, left) = each(("game", "menu"), ("menu", "game"))
+  var switcher = after_moves([:launch("game"), :overlay("menu")])
+  switcher.note_exit(gone, :code(1), 1s)
+  expect switcher.roster.state_of(gone) is :closed and switcher.roster.state_of(left).has_focus()
+}
