@@ -47,7 +47,12 @@ spec fn answers_in_time(state: State, event: Event, now: Duration) -> Bool {
   state is :saving(save) and event == :acknowledged(save.ticket) and now < save.deadline
 }
 
-pub type App { pub readonly state: State = :closed, last_ticket: Ticket = 0 }
+pub type App {
+  pub readonly state: State = :closed,
+  last_ticket: Ticket = 0,
+  // The saves that it was asked for and hasn't answered, including those that are over.
+  pub readonly unanswered: Set<Ticket> = Set(),
+}
   claim if @state is :saving(save) { save.ticket == @last_ticket }
 
 pub fn App.new() -> App { App {} }
@@ -95,15 +100,21 @@ pub fn App.handle(edit self, event: Event, now: Duration, policy: Policy) {
     :show(role) => @state = :shown(role)
     :leave => if @state is :shown(_) {
       @last_ticket += 1
+      @unanswered.add(@last_ticket)
       @state = :saving(Save { ticket: @last_ticket, deadline: now + policy.save_time })
     }
     :acknowledged(ticket) => {
+      @unanswered.swap_remove(ticket)
+
       // The deadline may have passed since the last tick.
       if @state is :saving(save) and save.ticket == ticket and now < save.deadline {
         @state = :frozen(:saved)
       }
     }
     :tick => if @state is :saving(save) and now >= save.deadline { @state = :frozen(:unsaved) }
-    :exited => @state = :closed
+    :exited => {
+      @state = :closed
+      @unanswered.clear()
+    }
   }
 }

@@ -9,6 +9,7 @@ pub type Ending = code(Int) | signal(Int) | unknown
 
 pub type Cause = player(Move) | acknowledged(Ticket) | timer | exit_of(Text, Ending)
 
+// A late answer is recorded too, as a transition whose `from` and `to` are the same.
 pub data Transition { at: Duration, name: Text, from: State, to: State, cause: Cause }
 
 pub type Roster {
@@ -55,9 +56,10 @@ pub fn Roster.apply(edit self, name: Text, event: Event, cause: Cause, now: Dura
 
   edit subject = @apps.get_or_insert(name, App.new())
   from = subject.state
+  is_first_answer = event is :acknowledged(ticket) and subject.unanswered.has(ticket)
   subject.handle(event, now, @policy)
   to = subject.state
-  if to != from {
+  if to != from or is_first_answer {
     @transitions.push(Transition { at: now, name, from, to, cause })
   }
 }

@@ -1,0 +1,85 @@
+// The transitions, in words.
+import ./app { State }
+import ./roster { Cause, Ending, Move, Transition }
+
+// Keeps the latest lines, so that a daemon that's left running doesn't fill the memory.
+pub type Timeline { capacity: Size, lines: Deque<Text> = Deque.of([]), dropped: Int = 0 }
+
+pub fn Timeline.new(capacity: Size = 100_000) -> Timeline { Timeline { capacity } }
+
+pub fn Timeline.add(edit self, transition: Transition) {
+  @lines.push_back(line_for(transition))
+  if @lines.size > @capacity {
+    @lines.pop_front()
+    @dropped += 1
+  }
+}
+
+pub fn Timeline.text(self) -> Text {
+  var text = if @dropped > 0 {
+    "({@dropped.with_noun("earlier line", "earlier lines")} dropped)\n"
+  } else {
+    ""
+  }
+
+  for line in @lines { text.add(line) }
+  text
+}
+
+pub fn label(state: State) -> Text {
+  match state {
+    :closed => "closed"
+    :shown(role) => role.name
+    :saving(_) => "saving"
+    :frozen(outcome) => "frozen/{outcome.name}"
+  }
+}
+
+fn line_for(transition: Transition) -> Text {
+  Transition { at, name, from, to, .. } = transition
+  time = at.float_seconds().to_fixed(3).pad_start(9)
+  change = if from == to { label(to) } else { "{label(from)} -> {label(to)}" }
+  "{time}  {name.pad_end(10)}  {change.pad_end(34)}  {reason_for(transition)}\n"
+}
+
+fn reason_for(transition: Transition) -> Text {
+  Transition { at, from, to, cause, .. } = transition
+  var reason = match cause {
+    :player(move) => move_text(move)
+    :exit_of(name, ending) => "{name} {ending_text(ending)}"
+    :acknowledged(ticket) if from == to => return "ignored a late answer to save {ticket}"
+    :acknowledged(ticket) => return "answered save {ticket} in time"
+    :timer => return timer_text(from)
+  }
+
+  if from is :saving(save) { reason.add(", which cut save {save.ticket} short") }
+  if to is :saving(save) {
+    reason.add(", so save {save.ticket} is due in {save.deadline - at}")
+  }
+
+  reason
+}
+
+fn move_text(move: Move) -> Text {
+  match move {
+    :launch(name) => "launch {name}"
+    :overlay(name) => "overlay {name}"
+    :dismiss => "dismiss"
+    :home => "home"
+  }
+}
+
+fn ending_text(ending: Ending) -> Text {
+  match ending {
+    :code(code) => "exited with code {code}"
+    :signal(number) => "was killed by signal {number}"
+    :unknown => "ended"
+  }
+}
+
+fn timer_text(from: State) -> Text {
+  match from {
+    :saving(save) => "missed the deadline for save {save.ticket}"
+    :closed | :shown(_) | :frozen(_) => panic("no timer runs in this state")
+  }
+}
