@@ -1,0 +1,143 @@
+// The apps' real processes. Each has a process group of its own, reads notices on its standard
+// input and writes reports on its standard output, one to a line.
+import children
+import exec
+import streams
+import unix
+import ./app { Ticket }
+import ./roster { Ending, Transition }
+
+// No report is this long. Other output, of any length, is skipped.
+const max_report_bytes = 256
+
+// How much may wait for an app that isn't reading, beyond what its pipe holds.
+const max_queued_bytes = 64 << 10
+
+pub type Report = saved(Ticket) | exited(Ending)
+
+pub data CannotStart { reason: Text }
+
+type Link {
+  lines: streams.LineReader = streams.LineReader.new(max_report_bytes),
+  // A notice that didn't fit in the queue. Each replaces the last, so only the latest is kept.
+  unsent: Text? = none,
+}
+
+pub type Processes {
+  folder: Path,
+  running: children.Children<Text> = children.Children<Text>.new(max_queued_bytes),
+  links: Map<Text, Link> = Map(),
+}
+
+pub fn Processes.new(folder: Path) -> Processes { Processes { folder } }
+
+pub fn Processes.start(edit self, name: Text) {
+  require not @links.has(name)
+
+  options = exec.Start {
+    input: :pipe,
+    output: :pipe,
+    error: :inherit,
+    // A tree is killed as a whole, even if the daemon is, so nothing is left frozen forever.
+    group: :tree(0s),
+  }
+
+  // As a Path, the name can only choose among the programs in the folder.
+  program: Path = "{@folder}/{name}"
+  started = exec.start(exec.any_program(exec.path_argument(program)), options)
+  match started {
+    :started(_) => {}
+    :not_runnable => fail CannotStart { reason: "it isn't a program" }
+    :failed(cause) => fail CannotStart { reason: "{cause}" }
+  }
+
+  if not @running.add(name, started) { panic("each child has a link") }
+  @links[name] = Link {}
+}
+
+pub fn Processes.pid(self, name: Text) -> Int? { Exec.pid(try @running.child(name)) }
+
+// Makes a transition real.
+pub fn Processes.carry_out(edit self, transition: Transition) {
+  // The signal that freezes is only sent for a transition into the frozen state.
+  claim before Processes.signal_group(_, _, signal) {
+    signal is not :stop or transition.to is :frozen(_)
+  }
+
+  if transition.to == transition.from { return }
+  if signal_for(transition) is some(signal) { @signal_group(transition.name, signal) }
+  if notice_for(transition) is some(notice) { @notify(transition.name, notice) }
+}
+
+fn signal_for(transition: Transition) -> unix.SignalKind? {
+  match (transition.from, transition.to) {
+    (_, :closed) => none
+    (_, :frozen(_)) => :stop
+    (:frozen(_), _) => :cont
+    else => none
+  }
+}
+
+fn notice_for(transition: Transition) -> Text? {
+  match transition.to {
+    :shown(role) => if role.has_focus { "focus\n" } else { "blur\n" }
+    :saving(save) => "save {save.ticket} {(save.deadline - transition.at).ms()}\n"
+    :closed | :frozen(_) => none
+  }
+}
+
+fn Processes.signal_group(edit self, name: Text, signal: unix.SignalKind) {
+  // If the app has just exited, `wait` is about to report that.
+  child = @running.child(name) else return
+  if Exec.signal(child, signal, true) is :failed(cause) and cause is not :missing {
+    Log.line("{name} can't be signaled ({cause}), so it's being closed")
+    @running.stop(name)
+  }
+}
+
+fn Processes.notify(edit self, name: Text, notice: Text) {
+  edit link = @links.get(name) else panic("an app that isn't closed has a link")
+  link.unsent = if @running.send(name, notice) is :full { notice } else { none }
+}
+
+// Waits for something to report. Canceling it loses nothing.
+pub fn Processes.wait(edit self) { @running.wait() }
+
+pub fn Processes.take_reports(edit self) -> List<(Text, Report)> {
+  var reports = List<(Text, Report)>()
+  while @running.next() is some(event) {
+    match take event {
+      :output(name, bytes) => {
+        edit link = @links.get(name) else panic("each child has a link")
+        for report in link.read(bytes) { reports.push((name, report)) }
+      }
+      :writable(name) => if @links[name].unsent.take() is some(notice) { @notify(name, notice) }
+      :error(_, _) => panic("an app's errors aren't piped")
+      :exited(name, result) => {
+        _ = @links.swap_remove(name)
+        reports.push((name, :exited(ending_of(result.status))))
+      }
+    }
+  }
+
+  reports
+}
+
+fn Link.read(edit self, take bytes: List<u8>) -> List<Report> {
+  var reports = List<Report>()
+  loop {
+    has_line = @lines.next_from_buffer(edit bytes, false) catch streams.LineTooLong(_) { continue }
+    if not has_line { return reports }
+    if parse_report(@lines.line()) is some(report) { reports.push(report) }
+  }
+}
+
+fn parse_report(line: [u8]) -> Report? { :saved(try (try line.strip_prefix("saved ")).to_int()) }
+
+fn ending_of(status: exec.ExitStatus) -> Ending {
+  match status {
+    :exited(code) => :code(code)
+    :killed(number) => :signal(number)
+    :not_runnable | :timed_out | :needs_terminal | :too_large | :canceled | :failed(_) => :unknown
+  }
+}

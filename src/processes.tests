@@ -1,0 +1,87 @@
+import exec { FakeExec, FakeStreams, Script, ScriptStep, Scripts }
+import system { FakeLog }
+import tasks
+import ./app { Save, State }
+
+with Exec, Scripts = FakeExec.new(),
+  Net = FakeStreams.new(),
+  Log = FakeLog.new(),
+  Process = unix.FakeProcess.new()
+
+fn with_game(steps: List<ScriptStep>) -> Processes {
+  Exec.register("apps/game", Script { steps })
+  var processes = Processes.new("apps")
+  processes.start("game")
+  processes
+}
+
+// Takes the game through these states, starting from the first.
+fn Processes.follow(edit self, states: [State]) {
+  for at in 1..states.size {
+    @carry_out(Transition {
+      at: 0s,
+      name: "game",
+      from: states[at - 1],
+      to: states[at],
+      cause: :timer,
+    })
+  }
+}
+
+fn Processes.reports_within(edit self, time: Duration) -> List<Report> {
+  var reports = List<Report>()
+  tasks.limit_waits(time, () => {
+    while not tasks.is_canceled() {
+      @wait()
+      for (_, report) in @take_reports() { reports.push(report) }
+    }
+  })
+
+  reports
+}
+
+const saving = State.saving(Save { ticket: 7, deadline: 2s })
+
+test "each state has its notice, and freezing and thawing signal the group" {
+  var processes = with_game([:read_to_end])
+  processes.follow([:closed, :shown(:foreground), :shown(:covered), saving, :frozen(:saved)])
+  expect Exec.signals == [:stop]
+
+  processes.follow([:frozen(:saved), :frozen(:saved), :shown(:overlay), :shown(:overlay)])
+  expect Exec.signals == [:stop, :cont] and Exec.signal.calls.all(call => call.args.group)
+  expect processes.reports_within(1s).is_empty()
+  expect Exec.stdin_of(0) == "focus\nblur\nsave 7 2000\nfocus\n"
+}
+
+test "reports are found among other output, however it's split" {
+  var processes = with_game([
+    :stdout("hello\nsav"),
+    :sleep(1s),
+    :stdout("ed 1\nsaved x\nsaved 99999999999999999999\n{"x".repeat(100_000)}saved 2\nsaved 3\r\n"),
+  ])
+  expect processes.reports_within(5s) == [:saved(1), :saved(3), :exited(:code(0))]
+}
+
+test "an app that's far behind with its reading still gets the latest notice" {
+  var processes = with_game([:sleep(1s), :read_to_end])
+  for _ in 0..10_000 {
+    processes.follow([saving, :shown(:foreground), :shown(:covered)])
+  }
+
+  processes.follow([:shown(:covered), saving])
+  _ = processes.reports_within(5s)
+  expect Exec.stdin_of(0).ends_with("\nsave 7 2000\n") and Exec.stdin_of(0).size < 70_000
+}
+
+test "an app that can't be frozen is closed" {
+  var processes = with_game([:read_to_end])
+  Exec.signal.answer_next(:failed(:denied))
+  processes.follow([saving, :frozen(:saved)])
+  expect processes.reports_within(5s) == [:exited(:unknown)]
+}
+
+test "a program that's missing or can't be run doesn't start" {
+  Exec.register("apps/text", Script { runnable: false })
+  var processes = Processes.new("apps")
+  expect processes.start(each("text", "absent")) fails CannotStart { .. }
+}
