@@ -1,0 +1,113 @@
+// The event loop, which joins the rules to the socket, the processes and the clock.
+import tasks
+import ./app { Policy }
+import ./clients { Clients }
+import ./processes { CannotStart, Processes }
+import ./requests { Refused, Request }
+import ./roster { Move }
+import ./switcher { Refusal, Switcher }
+import ./timeline { Timeline }
+
+type Daemon {
+  started: MonotonicTime,
+  switcher: Switcher,
+  timeline: Timeline,
+  processes: Processes,
+  clients: Clients,
+}
+
+pub fn serve(socket: Path, apps_folder: Path, policy: Policy) {
+  var daemon = Daemon {
+    started: Clock.monotonic(),
+    switcher: Switcher.new(policy),
+    timeline: Timeline.new(),
+    processes: Processes.new(apps_folder),
+    clients: Clients.listen(socket),
+  }
+
+  while not tasks.is_canceled() {
+    daemon.wait()
+    daemon.handle_reports()
+    daemon.handle_requests()
+  }
+}
+
+fn Daemon.now(self) -> Duration { Clock.monotonic() - @started }
+
+fn Daemon.wait(edit self) {
+  time_left = if @switcher.next_due() is some(due) { due - @now() } else { forever }
+  tasks.limit_waits(time_left, () => {
+    tasks.cancel_when_with(edit @processes, () => @clients.wait(), (edit apps) => apps.wait())
+  })
+}
+
+fn Daemon.handle_reports(edit self) {
+  now = @now()
+  for (name, report) in @processes.take_reports() {
+    match report {
+      :saved(ticket) => @switcher.acknowledge(name, ticket, now)
+      :exited(ending) => @switcher.note_exit(name, ending, now)
+    }
+  }
+
+  @switcher.tick(now)
+  @carry_out()
+}
+
+fn Daemon.handle_requests(edit self) {
+  for (client, request) in @clients.take_requests() {
+    lines = @respond(request) catch e {
+      @clients.refuse(client, match e {
+        Refusal(refusal) => refusal.message
+        CannotStart(failure) => "can't start the app: {failure.reason}"
+      })
+
+      continue
+    }
+
+    @clients.answer(client, lines)
+  }
+}
+
+fn Daemon.respond(edit self, request: Request) -> Text {
+  match request {
+    :play(move) => {
+      @play(move)
+      ""
+    }
+    :status => @status()
+    :timeline => @timeline.text()
+  }
+}
+
+// The process starts first, so that nothing changes if it can't.
+fn Daemon.play(edit self, move: Move) {
+  if move is :launch(name) | :overlay(name) and @switcher.roster.state_of(name) is :closed {
+    @processes.start(name)
+  }
+
+  // Starting takes time, and a deadline that has passed meanwhile was missed and not cut short.
+  now = @now()
+  @switcher.tick(now)
+  @carry_out()
+
+  @switcher.play(move, now)
+  @carry_out()
+}
+
+fn Daemon.carry_out(edit self) {
+  for transition in @switcher.take_transitions() {
+    @processes.carry_out(transition)
+    @timeline.add(transition)
+  }
+}
+
+fn Daemon.status(self) -> Text {
+  var text = "focus: {@switcher.screen.focus() else "(home screen)"}\n"
+  for name, each in @switcher.roster.apps {
+    pid = @processes.pid(name) else continue
+    text.add("{name.pad_end(10)}  {timeline.label(each.state).pad_end(18)}  pid {pid}\n")
+  }
+
+  text
+}

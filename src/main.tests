@@ -1,0 +1,122 @@
+// These tests run the real main with scripted apps, a simulated socket and simulated time.
+import exec { Script, ScriptStep }
+import net
+import server/scenarios { start_command, wait }
+
+with scenarios
+
+// An app that takes this long over each of its first saves.
+fn saver(delays: [Duration]) -> Script {
+  var steps = List<ScriptStep>()
+  for at, delay in delays {
+    steps += [:read_until("save {at + 1} "), :sleep(delay), :stdout("saved {at + 1}\n")]
+  }
+
+  Script { steps: steps + [:read_to_end] }
+}
+
+fn with_daemon(scene: fn()) {
+  scenarios.run(main, autostart: false, () => {
+    Exec.only_scripts = true
+    Exec.register("apps/game", saver([500ms, 500ms]))
+    Exec.register("apps/menu", saver([10ms]))
+    Exec.register("apps/slow", saver([3s]))
+    Exec.register("apps/crash", Script { steps: [:sleep(1s)], code: 3 })
+    _ = start_command("serve --apps apps")
+    wait(10ms)
+    scene()
+  })
+}
+
+// Sends these bytes on the socket, and returns the whole reply.
+fn exchange(sent: Str) -> Text {
+  {
+    connection = net.connect_at("switcher.sock")
+    connection.add(sent)
+    Net.shutdown(connection)
+    var reply = ""
+    while connection.next() is some(bytes) { reply.add(bytes.utf8_lossy()) }
+    reply
+  } catch e {
+    panic("no reply: {e}")
+  }
+}
+
+fn play(commands: [Str]) {
+  for command in commands { expect exchange("{command}\n") == "ok\n" }
+}
+
+// The timeline, without its times or its padding.
+fn story() -> Text {
+  exchange("timeline\n").lines().map(line => line.words().list()[1..].join(" ")).join("\n").trim()
+}
+
+test "a departing app saves and is frozen, and thaws when it returns" {
+  with_daemon(() => {
+    play(["launch game", "home"])
+    expect Exec.signals.is_empty()
+    wait(1s)
+    expect Exec.signals == [:stop]
+    expect exchange("status\n").starts_with("focus: (home screen)\ngame        frozen/saved ")
+
+    play(["launch game"])
+    expect Exec.signals == [:stop, :cont] and Exec.calls.size == 1
+    expect exchange("status\n").starts_with("focus: game\ngame        foreground ")
+    expect Exec.stdin_of(0) == "focus\nsave 1 2000\nfocus\n"
+  })
+}
+
+test "a slow app is frozen at its deadline, and stays unsaved" {
+  with_daemon(() => {
+    play(["launch slow", "home"])
+    wait(1.9s)
+    expect Exec.signals.is_empty()
+    wait(0.2s)
+    expect Exec.signals == [:stop]
+    wait(2s)
+    expect story() == """
+      slow closed -> foreground launch slow
+      slow foreground -> saving home, so save 1 is due in 2s
+      slow saving -> frozen/unsaved missed the deadline for save 1
+      slow frozen/unsaved ignored a late answer to save 1
+      """
+  })
+}
+
+test "a late answer doesn't freeze an app that has returned" {
+  with_daemon(() => {
+    play(["launch game", "home", "launch game"])
+    wait(5s)
+    expect Exec.signals.is_empty()
+    expect story().ends_with("game foreground ignored a late answer to save 1")
+  })
+}
+
+test "an overlay that crashes gives the focus back, and can be started again" {
+  with_daemon(() => {
+    play(["launch game", "overlay crash"])
+    wait(2s)
+    expect story().ends_with("game covered -> foreground crash exited with code 3")
+    expect Exec.stdin_of(0) == "focus\nblur\nfocus\n"
+    play(["overlay crash"])
+    expect Exec.calls.size == 3
+  })
+}
+
+test "a command that's refused changes nothing" {
+  with_daemon(() => {
+    play(["launch game"])
+    for sent in [
+      "launch absent\n",
+      "overlay game\n",
+      "dismiss\n",
+      "dance\n",
+      "home",
+      "x".repeat(5000),
+    ] {
+      expect exchange(sent).starts_with("error: ")
+    }
+
+    expect story() == "game closed -> foreground launch game"
+  })
+}

@@ -1,0 +1,36 @@
+// The commands on the socket. A client sends one line, and gets any number of lines back, the last
+// of which is "ok" or begins with "error: ".
+import ./roster { Move }
+
+pub type Request = play(Move) | status | timeline
+
+pub data Refused { reason: Text }
+
+pub const success = "ok"
+pub const error_prefix = "error: "
+
+const name_bytes = ascii_set_where(c => c is 'a'..='z' | 'A'..='Z' | '0'..='9' | '-' | '_' | '.')
+
+pub fn parse(line: [u8]) -> Request {
+  text = line.utf8() else fail Refused { reason: "the command isn't UTF-8" }
+  match text.words().list() {
+    ["launch", name] => :play(:launch(checked_name(name)))
+    ["overlay", name] => :play(:overlay(checked_name(name)))
+    ["dismiss"] => :play(:dismiss)
+    ["home"] => :play(:home)
+    ["status"] => :status
+    ["timeline"] => :timeline
+    else => fail Refused {
+      reason: "expected launch APP, overlay APP, dismiss, home, status or timeline",
+    }
+  }
+}
+
+// A name is a file in the apps folder, and is shown in the timeline as one word.
+fn checked_name(name: Str) -> Text {
+  if name.starts_with(".") or not name.bytes.all(byte => name_bytes.has(byte)) {
+    fail Refused { reason: "an app's name has letters, digits, -, _ and ., and no dot in front" }
+  }
+
+  name
+}

@@ -1,0 +1,12 @@
+test parse {
+  "launch game-2.sh" => :play(:launch("game-2.sh"))
+  " overlay  menu "  => :play(:overlay("menu"))
+  "dismiss"          => :play(:dismiss)
+  "home"             => :play(:home)
+  "status"           => :status
+  "timeline"         => :timeline
+}
+
+expect parse(each("", "launch", "launch a b", "home now", "HOME")) fails Refused { .. }
+expect parse("launch {each("..", ".hidden", "../x", "/bin/sh", "a/b", "é")}") fails Refused { .. }
+expect parse([0xff]) fails Refused { .. }
