@@ -5,4 +5,5 @@ limits src/main.stet
   // A limit can't name a folder of programs, so src/processes keeps to the apps folder itself.
   may run anything
   may listen on $--socket, ./switcher.sock
+  may connect to $--socket, ./switcher.sock
   only src/processes may use programs, exec.any_program

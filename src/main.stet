@@ -1,8 +1,12 @@
 // The command line.
 import cli
+import error
 import io
+import system
 import ./app { Policy }
 import ./daemon
+import ./remote
+import ./requests { Refused }
 
 // Moves a console's apps between the foreground, the background and being frozen.
 data Options {
@@ -13,7 +17,13 @@ data Options {
 Options is cli.Cli { socket as "--socket PATH", action as "COMMAND" }
 
 type Action =
-  | serve(Serve)  // run the daemon
+  | serve(Serve)        // run the daemon
+  | launch(app: Text)   // bring an app to the foreground, starting it if necessary
+  | overlay(app: Text)  // open an app over whatever is on the screen
+  | dismiss             // close the overlay
+  | home                // go to the home screen
+  | status              // show each app's state
+  | timeline            // show each transition so far
 
 data Serve {
   apps: cli.File,        // the folder that has a program for each app
@@ -31,10 +41,28 @@ fn serve(socket: Path, options: Serve) -> u8 {
   0
 }
 
+fn send(socket: Path, command: Str) -> u8 {
+  reply = remote.send(socket, command) catch e {
+    return match e {
+      Refused(refused) => io.report(1, "switcher: {system.unquoted_line(refused.reason)}")
+      error.Error(cause) => io.report(3, "switcher: no answer from the daemon: {cause}")
+    }
+  }
+
+  io.write_stdout(reply) catch e { return io.report(3, "switcher: the reply was lost: {e}") }
+  0
+}
+
 fn main() -> u8 {
   options = cli.read<Options>("switcher") catch e { return cli.report(e) }
   socket: Path = options.socket?.path() else "switcher.sock"
   match options.action {
     :serve(settings) => serve(socket, settings)
+    :launch(name) => send(socket, "launch {name}")
+    :overlay(name) => send(socket, "overlay {name}")
+    :dismiss => send(socket, "dismiss")
+    :home => send(socket, "home")
+    :status => send(socket, "status")
+    :timeline => send(socket, "timeline")
   }
 }

@@ -1,7 +1,8 @@
 // These tests run the real main with scripted apps, a simulated socket and simulated time.
 import exec { Script, ScriptStep }
 import net
-import server/scenarios { start_command, wait }
+import tasks
+import server/scenarios { CommandResult, run_command, start_command, wait }
 
 with scenarios
 
@@ -118,5 +119,46 @@ test "a command that's refused changes nothing" {
     }
 
     expect story() == "game closed -> foreground launch game"
+  })
+}
+
+test "the command line sends each command, and reports how it went" {
+  with_daemon(() => {
+    for command in ["launch game", "overlay menu", "dismiss", "home"] {
+      expect run_command(command) == CommandResult {}
+    }
+
+    expect run_command("status").stdout.starts_with("focus: (home screen)\n")
+    expect run_command("timeline").stdout.contains("menu        overlay -> saving")
+    expect run_command("dismiss")
+      == CommandResult { exit_code: 1, stderr: "switcher: no overlay is open\n" }
+    expect run_command("launch 'game\nhome'").exit_code == 1
+    expect run_command("serve --apps apps --save-time 0s").exit_code == 2
+    expect run_command("--socket other.sock status").exit_code == 3
+  })
+}
+
+test "a second daemon leaves the first one's socket alone" {
+  with_daemon(() => {
+    expect run_command("serve --apps apps").exit_code == 1
+    play(["launch game"])
+  })
+}
+
+test "commands that arrive together are carried out one at a time" {
+  with_daemon(() => {
+    commands: List<Text> = ["launch game\n", "launch slow\n", "launch game\n", "overlay menu\n"]
+    replies = simulate(only: [], () => tasks.map(commands, command => exchange(command)))
+    expect replies.all(reply => reply == "ok\n") and Exec.calls.size == 3
+
+    var holders = 0
+    for line in story().lines() {
+      [_, from, "->", to, ..] = line.words().list() else panic("not a transition: {line}")
+      if from is "foreground" | "overlay" { holders -= 1 }
+      if to is "foreground" | "overlay" { holders += 1 }
+      expect holders <= 1
+    }
+
+    expect holders == 1
   })
 }
