@@ -4,7 +4,24 @@
 // Numbers an app's saves, so that the answer to an old one can't pass for the current one's.
 pub type Ticket = Int
 
-pub data Policy { save_time: Duration }
+pub data Policy {
+  save_time: Duration,
+  music_turn: Duration,
+  download_turn: Duration,
+  rest: Duration,  // how long an app has to stay frozen to earn a turn
+}
+
+// The kinds of work that earn background time.
+pub type Work = music | download
+
+fn Policy.allowance(self, work: Work) -> Duration {
+  claim result == if work is :music { @music_turn } else { @download_turn }
+
+  match work {
+    :music => @music_turn
+    :download => @download_turn
+  }
+}
 
 // Where an app is on the screen. A covered app is running under an overlay.
 pub table Role | has_focus: Bool {
@@ -18,12 +35,18 @@ pub type Outcome = saved | unsaved
 
 pub data Save { ticket: Ticket, deadline: Duration }
 
-pub type State = closed | shown(Role) | saving(Save) | frozen(Outcome)
+// No balance is kept, so there's nowhere to bank background time. A frozen app only has the time
+// that it was frozen at, and a turn only has the time that it ends at.
+pub data Rest { outcome: Outcome, since: Duration }
+pub data Turn { outcome: Outcome, work: Work, ends: Duration }
+
+pub type State = closed | shown(Role) | saving(Save) | frozen(Rest) | background(Turn)
 
 pub type Event =
   | show(Role)            // The player brought it to the screen.
   | leave                 // The player switched away from it.
   | acknowledged(Ticket)  // It says that it has saved.
+  | declared(Work?)       // It says what work it has for the background.
   | tick                  // Time has passed.
   | exited
 
@@ -33,15 +56,13 @@ pub fn State.role(self) -> Role? {
 
 pub fn State.has_focus(self) -> Bool { self is :shown(role) and role.has_focus }
 
-// When a tick will next change this state.
-pub fn State.due(self) -> Duration? {
-  match self {
-    :saving(save) => save.deadline
-    :closed | :shown(_) | :frozen(_) => none
+spec fn is_recorded_as(state: State, outcome: Outcome) -> Bool {
+  match state {
+    :frozen(rest) => rest.outcome == outcome
+    :background(turn) => turn.outcome == outcome
+    :closed | :shown(_) | :saving(_) => false
   }
 }
-
-spec fn is_recorded_as(state: State, outcome: Outcome) -> Bool { state == :frozen(outcome) }
 
 spec fn answers_in_time(state: State, event: Event, now: Duration) -> Bool {
   state is :saving(save) and event == :acknowledged(save.ticket) and now < save.deadline
@@ -49,6 +70,7 @@ spec fn answers_in_time(state: State, event: Event, now: Duration) -> Bool {
 
 pub type App {
   pub readonly state: State = :closed,
+  pub readonly work: Work? = none,
   last_ticket: Ticket = 0,
   // The saves that it was asked for and hasn't answered, including those that are over.
   pub readonly unanswered: Set<Ticket> = Set(),
@@ -56,6 +78,16 @@ pub type App {
   claim if @state is :saving(save) { save.ticket == @last_ticket }
 
 pub fn App.new() -> App { App {} }
+
+// When a tick will next change this app.
+pub fn App.due(self, policy: Policy) -> Duration? {
+  match @state {
+    :saving(save) => save.deadline
+    :background(turn) => turn.ends
+    :frozen(rest) => @work.map(_ => rest.since + policy.rest)
+    :closed | :shown(_) => none
+  }
+}
 
 // Every change to an app goes through here.
 pub fn App.handle(edit self, event: Event, now: Duration, policy: Policy) {
@@ -65,7 +97,9 @@ pub fn App.handle(edit self, event: Event, now: Duration, policy: Policy) {
     is_recorded_as(old @state, :saved) or answers_in_time(old @state, event, now)
   }
 
-  claim if answers_in_time(old @state, event, now) { @state is :frozen(:saved) }
+  claim if answers_in_time(old @state, event, now) {
+    @state == :frozen(Rest { outcome: :saved, since: now })
+  }
 
   // A miss stays on the record until the app is shown again or exits.
   claim if is_recorded_as(old @state, :unsaved) and event is not :show(_) | :exited {
@@ -93,7 +127,29 @@ pub fn App.handle(edit self, event: Event, now: Duration, policy: Policy) {
   }
 
   claim if old @state is :saving(save) and event is :tick {
-    if now < save.deadline { @state == old @state } else { @state is :frozen(:unsaved) }
+    if now < save.deadline {
+      @state == old @state
+    } else {
+      @state == :frozen(Rest { outcome: :unsaved, since: now })
+    }
+  }
+
+  // A turn has to be earned by a whole rest, and is one allowance long, whatever came before.
+  claim if @state is :background(turn) and @state != old @state {
+    old @state is :frozen(rest)
+      and now >= rest.since + policy.rest
+      and old @work == turn.work
+      and turn.ends == now + policy.allowance(turn.work)
+  }
+
+  // Each rest starts from nothing, and one that's complete earns a turn if there's work for it.
+  claim if @state is :frozen(rest) and @state != old @state { rest.since == now }
+  claim if old @state is :frozen(rest) and event is :tick {
+    (@state is :background(_)) == (old @work is not none and now >= rest.since + policy.rest)
+  }
+
+  claim if old @state is :background(turn) and event is :tick {
+    if now < turn.ends { @state == old @state } else { @state is :frozen(_) }
   }
 
   match event {
@@ -108,13 +164,35 @@ pub fn App.handle(edit self, event: Event, now: Duration, policy: Policy) {
 
       // The deadline may have passed since the last tick.
       if @state is :saving(save) and save.ticket == ticket and now < save.deadline {
-        @state = :frozen(:saved)
+        @freeze(:saved, now)
       }
     }
-    :tick => if @state is :saving(save) and now >= save.deadline { @state = :frozen(:unsaved) }
+    :declared(work) => {
+      @work = work
+
+      // A turn is for the work that earned it, and whatever is left of it is lost.
+      if @state is :background(turn) and work != turn.work { @freeze(turn.outcome, now) }
+    }
+    :tick => if @due(policy) is some(due) and now >= due { @move_on(now, policy) }
     :exited => {
       @state = :closed
+      @work = none
       @unanswered.clear()
     }
   }
+}
+
+fn App.move_on(edit self, now: Duration, policy: Policy) {
+  match @state {
+    :saving(_) => @freeze(:unsaved, now)
+    :background(turn) => @freeze(turn.outcome, now)
+    :frozen(rest) => if @work is some(work) {
+      @state = :background(Turn { outcome: rest.outcome, work, ends: now + policy.allowance(work) })
+    }
+    :closed | :shown(_) => {}
+  }
+}
+
+fn App.freeze(edit self, outcome: Outcome, now: Duration) {
+  @state = :frozen(Rest { outcome, since: now })
 }

@@ -46,6 +46,7 @@ fn Daemon.handle_reports(edit self) {
   for (name, report) in @processes.take_reports() {
     match report {
       :saved(ticket) => @switcher.acknowledge(name, ticket, now)
+      :work(work) => @switcher.declare(name, work, now)
       :exited(ending) => @switcher.note_exit(name, ending, now)
     }
   }
@@ -106,7 +107,8 @@ fn Daemon.status(self) -> Text {
   var text = "focus: {@switcher.screen.focus() else "(home screen)"}\n"
   for name, each in @switcher.roster.apps {
     pid = @processes.pid(name) else continue
-    text.add("{name.pad_end(10)}  {timeline.label(each.state).pad_end(18)}  pid {pid}\n")
+    work = if each.work is some(kind) { "  {kind.name}" } else { "" }
+    text.add("{name.pad_end(10)}  {timeline.label(each.state).pad_end(18)}  pid {pid}{work}\n")
   }
 
   text

@@ -26,17 +26,32 @@ type Action =
   | timeline            // show each transition so far
 
 data Serve {
-  apps: cli.File,        // the folder that has a program for each app
-  save_time: Time = 2s,  // how long a departing app has to save
+  apps: cli.File,               // the folder that has a program for each app
+  save_time: Time = 2s,         // how long a departing app has to save
+  music_turn: Time = 1s,        // how long a background turn for music lasts
+  download_turn: Time = 500ms,  // how long a background turn for a download lasts
+  rest: Time = 3s,              // how long an app stays frozen to earn a turn
 }
 
-Serve is cli.Cli { apps as "--apps FOLDER", save_time as "--save-time TIME" }
+Serve is cli.Cli {
+  apps as "--apps FOLDER"
+  save_time as "--save-time TIME"
+  music_turn as "--music-turn TIME"
+  download_turn as "--download-turn TIME"
+  rest as "--rest TIME"
+}
 
 // Apps are told times in whole milliseconds.
 type Time = Duration where it >= 1ms, "has to be at least 1ms"
 
 fn serve(socket: Path, options: Serve) -> u8 {
-  policy = Policy { save_time: options.save_time }
+  policy = Policy {
+    save_time: options.save_time,
+    music_turn: options.music_turn,
+    download_turn: options.download_turn,
+    rest: options.rest,
+  }
+
   daemon.serve(socket, options.apps.path(), policy) catch e { return io.report(1, "switcher: {e}") }
   0
 }

@@ -162,3 +162,27 @@ test "commands that arrive together are carried out one at a time" {
     expect holders == 1
   })
 }
+
+test "a download gets turns until the player cuts one short" {
+  with_daemon(() => {
+    Exec.register("apps/store", Script {
+      steps: [ScriptStep.stdout("work download\n")] + saver([0s]).steps,
+    })
+
+    play(["launch store", "home"])
+    wait(6.75s)
+    expect exchange("status\n").ends_with("  download\nok\n")
+    play(["launch store"])
+    wait(10s)
+    expect Exec.signals == [:stop, :cont, :stop, :cont]
+    expect story() == """
+      store closed -> foreground launch store
+      store foreground -> saving home, so save 1 is due in 2s
+      store saving -> frozen/saved answered save 1 in time
+      store frozen/saved -> background/saved earned a download turn of 500ms
+      store background/saved -> frozen/saved its download turn is over
+      store frozen/saved -> background/saved earned a download turn of 500ms
+      store background/saved -> foreground launch store, which cut its download turn short
+      """
+  })
+}

@@ -4,7 +4,7 @@ import children
 import exec
 import streams
 import unix
-import ./app { Ticket }
+import ./app { Ticket, Work }
 import ./roster { Ending, Transition }
 
 // No report is this long. Other output, of any length, is skipped.
@@ -13,7 +13,7 @@ const max_report_bytes = 256
 // How much may wait for an app that isn't reading, beyond what its pipe holds.
 const max_queued_bytes = 64 << 10
 
-pub type Report = saved(Ticket) | exited(Ending)
+pub type Report = saved(Ticket) | work(Work?) | exited(Ending)
 
 pub data CannotStart { reason: Text }
 
@@ -82,6 +82,7 @@ fn notice_for(transition: Transition) -> Text? {
   match transition.to {
     :shown(role) => if role.has_focus { "focus\n" } else { "blur\n" }
     :saving(save) => "save {save.ticket} {(save.deadline - transition.at).ms()}\n"
+    :background(turn) => "turn {turn.work.name} {(turn.ends - transition.at).ms()}\n"
     :closed | :frozen(_) => none
   }
 }
@@ -132,7 +133,14 @@ fn Link.read(edit self, take bytes: List<u8>) -> List<Report> {
   }
 }
 
-fn parse_report(line: [u8]) -> Report? { :saved(try (try line.strip_prefix("saved ")).to_int()) }
+fn parse_report(line: [u8]) -> Report? {
+  match (try line.utf8()).cut(' ') {
+    ("saved", some(ticket)) => :saved(try ticket.to_int())
+    ("work", some("none")) => :work(none)
+    ("work", some(kind)) => :work(try Work.from_name(kind))
+    else => none
+  }
+}
 
 fn ending_of(status: exec.ExitStatus) -> Ending {
   match status {

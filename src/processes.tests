@@ -1,7 +1,7 @@
 import exec { FakeExec, FakeStreams, Script, ScriptStep, Scripts }
 import system { FakeLog }
 import tasks
-import ./app { Save, State }
+import ./app { Rest, Save, State, Turn }
 
 with Exec, Scripts = FakeExec.new(),
   Net = FakeStreams.new(),
@@ -40,14 +40,15 @@ fn Processes.reports_within(edit self, time: Duration) -> List<Report> {
   reports
 }
 
+const frozen = State.frozen(Rest { outcome: :saved, since: 0s })
 const saving = State.saving(Save { ticket: 7, deadline: 2s })
 
 test "each state has its notice, and freezing and thawing signal the group" {
   var processes = with_game([:read_to_end])
-  processes.follow([:closed, :shown(:foreground), :shown(:covered), saving, :frozen(:saved)])
+  processes.follow([:closed, :shown(:foreground), :shown(:covered), saving, frozen])
   expect Exec.signals == [:stop]
 
-  processes.follow([:frozen(:saved), :frozen(:saved), :shown(:overlay), :shown(:overlay)])
+  processes.follow([frozen, frozen, :shown(:overlay), :shown(:overlay)])
   expect Exec.signals == [:stop, :cont] and Exec.signal.calls.all(call => call.args.group)
   expect processes.reports_within(1s).is_empty()
   expect Exec.stdin_of(0) == "focus\nblur\nsave 7 2000\nfocus\n"
@@ -76,7 +77,7 @@ test "an app that's far behind with its reading still gets the latest notice" {
 test "an app that can't be frozen is closed" {
   var processes = with_game([:read_to_end])
   Exec.signal.answer_next(:failed(:denied))
-  processes.follow([saving, :frozen(:saved)])
+  processes.follow([saving, frozen])
   expect processes.reports_within(5s) == [:exited(:unknown)]
 }
 
@@ -84,4 +85,11 @@ test "a program that's missing or can't be run doesn't start" {
   Exec.register("apps/text", Script { runnable: false })
   var processes = Processes.new("apps")
   expect processes.start(each("text", "absent")) fails CannotStart { .. }
+}
+
+test "a turn thaws the app, and tells it how long it has" {
+  var processes = with_game([:stdout("work music\nwork mining\nwork none\n"), :read_to_end])
+  processes.follow([frozen, :background(Turn { outcome: :saved, work: :music, ends: 1s }), frozen])
+  expect processes.reports_within(1s) == [:work(:music), :work(none)]
+  expect Exec.signals == [:cont, :stop] and Exec.stdin_of(0) == "turn music 1000\n"
 }

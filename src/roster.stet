@@ -7,7 +7,7 @@ pub type Move = launch(Text) | overlay(Text) | dismiss | home
 
 pub type Ending = code(Int) | signal(Int) | unknown
 
-pub type Cause = player(Move) | acknowledged(Ticket) | timer | exit_of(Text, Ending)
+pub type Cause = player(Move) | acknowledged(Ticket) | work_changed | timer | exit_of(Text, Ending)
 
 // A late answer is recorded too, as a transition whose `from` and `to` are the same.
 pub data Transition { at: Duration, name: Text, from: State, to: State, cause: Cause }

@@ -1,5 +1,5 @@
 // What's on the screen, and how the player's moves change it.
-import ./app { Policy, Role, Ticket }
+import ./app { Policy, Role, Ticket, Work }
 import ./roster { Cause, Ending, Move, Roster, Transition }
 
 // With neither an app in front nor an overlay, it's the home screen.
@@ -62,6 +62,12 @@ pub fn Switcher.acknowledge(edit self, name: Text, ticket: Ticket, now: Duration
   @roster.apply(name, :acknowledged(ticket), :acknowledged(ticket), now)
 }
 
+pub fn Switcher.declare(edit self, name: Text, work: Work?, now: Duration) {
+  claim @screen == old @screen
+
+  @roster.apply(name, :declared(work), :work_changed, now)
+}
+
 pub fn Switcher.tick(edit self, now: Duration) {
   claim @screen == old @screen
 
@@ -77,7 +83,7 @@ pub fn Switcher.note_exit(edit self, name: Text, ending: Ending, now: Duration) 
 
 // When `tick` next has something to do.
 pub fn Switcher.next_due(self) -> Duration? {
-  @roster.apps.filter_map((_, each) => each.state.due()).min()
+  @roster.apps.filter_map((_, each) => each.due(@roster.policy)).min()
 }
 
 pub fn Switcher.take_transitions(edit self) -> List<Transition> { @roster.take_transitions() }

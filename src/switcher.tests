@@ -1,7 +1,8 @@
-import ./app { Save }
+import ./app { Rest, Save }
+import ./samples { policy }
 
 fn after_moves(moves: [Move]) -> Switcher {
-  var switcher = Switcher.new(Policy { save_time: 2s })
+  var switcher = Switcher.new(policy)
   for move in moves { switcher.play(move, 0s) }
   switcher
 }
@@ -41,8 +42,8 @@ test "going home sends both the app and its overlay away" {
 
   switcher.acknowledge("menu", 1, 1s)
   switcher.tick(2s)
-  expect switcher.roster.state_of("menu") is :frozen(:saved)
-  expect switcher.roster.state_of("game") is :frozen(:unsaved)
+  expect switcher.roster.state_of("menu") is :frozen(Rest { outcome: :saved, .. })
+  expect switcher.roster.state_of("game") is :frozen(Rest { outcome: :unsaved, .. })
   expect switcher.next_due() is none
 }
 

@@ -31,7 +31,8 @@ pub fn label(state: State) -> Text {
     :closed => "closed"
     :shown(role) => role.name
     :saving(_) => "saving"
-    :frozen(outcome) => "frozen/{outcome.name}"
+    :frozen(rest) => "frozen/{rest.outcome.name}"
+    :background(turn) => "background/{turn.outcome.name}"
   }
 }
 
@@ -39,7 +40,7 @@ fn line_for(transition: Transition) -> Text {
   Transition { at, name, from, to, .. } = transition
   time = at.float_seconds().to_fixed(3).pad_start(9)
   change = if from == to { label(to) } else { "{label(from)} -> {label(to)}" }
-  "{time}  {name.pad_end(10)}  {change.pad_end(34)}  {reason_for(transition)}\n"
+  "{time}  {name.pad_end(10)}  {change.pad_end(36)}  {reason_for(transition)}\n"
 }
 
 fn reason_for(transition: Transition) -> Text {
@@ -49,10 +50,12 @@ fn reason_for(transition: Transition) -> Text {
     :exit_of(name, ending) => "{name} {ending_text(ending)}"
     :acknowledged(ticket) if from == to => return "ignored a late answer to save {ticket}"
     :acknowledged(ticket) => return "answered save {ticket} in time"
-    :timer => return timer_text(from)
+    :work_changed => "its work ended"
+    :timer => return timer_text(transition)
   }
 
   if from is :saving(save) { reason.add(", which cut save {save.ticket} short") }
+  if from is :background(turn) { reason.add(", which cut its {turn.work.name} turn short") }
   if to is :saving(save) {
     reason.add(", so save {save.ticket} is due in {save.deadline - at}")
   }
@@ -77,9 +80,11 @@ fn ending_text(ending: Ending) -> Text {
   }
 }
 
-fn timer_text(from: State) -> Text {
-  match from {
-    :saving(save) => "missed the deadline for save {save.ticket}"
-    :closed | :shown(_) | :frozen(_) => panic("no timer runs in this state")
+fn timer_text(transition: Transition) -> Text {
+  match (transition.from, transition.to) {
+    (:saving(save), _) => "missed the deadline for save {save.ticket}"
+    (:background(turn), _) => "its {turn.work.name} turn is over"
+    (_, :background(turn)) => "earned a {turn.work.name} turn of {turn.ends - transition.at}"
+    else => panic("no timer makes this transition")
   }
 }

@@ -1,7 +1,7 @@
-import ./app { Policy }
+import ./samples { policy }
 import ./switcher { Switcher }
 
-fn new_switcher() -> Switcher { Switcher.new(Policy { save_time: 2s }) }
+fn new_switcher() -> Switcher { Switcher.new(policy) }
 
 fn text_of(take switcher: Switcher, take timeline: Timeline = Timeline.new()) -> Text {
   for transition in switcher.take_transitions() { timeline.add(transition) }
@@ -20,17 +20,17 @@ test "it shows saves that were answered, missed and cut short, and the late answ
   switcher.tick(6s)
   switcher.note_exit("game", :signal(9), 3600s)
   expect text_of(switcher) == """
-        1.000  game        closed -> foreground                launch game
-        2.000  game        foreground -> saving                home, so save 1 is due in 2s
-        2.250  game        saving -> foreground                launch game, which cut save 1 short
-        2.500  game        foreground                          ignored a late answer to save 1
-        3.000  game        foreground -> covered               overlay menu
-        3.000  menu        closed -> overlay                   overlay menu
-        4.000  game        covered -> saving                   home, so save 2 is due in 2s
-        4.000  menu        overlay -> saving                   home, so save 1 is due in 2s
-        4.125  menu        saving -> frozen/saved              answered save 1 in time
-        6.000  game        saving -> frozen/unsaved            missed the deadline for save 2
-     3600.000  game        frozen/unsaved -> closed            game was killed by signal 9
+        1.000  game        closed -> foreground                  launch game
+        2.000  game        foreground -> saving                  home, so save 1 is due in 2s
+        2.250  game        saving -> foreground                  launch game, which cut save 1 short
+        2.500  game        foreground                            ignored a late answer to save 1
+        3.000  game        foreground -> covered                 overlay menu
+        3.000  menu        closed -> overlay                     overlay menu
+        4.000  game        covered -> saving                     home, so save 2 is due in 2s
+        4.000  menu        overlay -> saving                     home, so save 1 is due in 2s
+        4.125  menu        saving -> frozen/saved                answered save 1 in time
+        6.000  game        saving -> frozen/unsaved              missed the deadline for save 2
+     3600.000  game        frozen/unsaved -> closed              game was killed by signal 9
 
     """
 }
