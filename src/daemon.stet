@@ -59,6 +59,7 @@ fn Daemon.handle_requests(edit self) {
   for (client, request) in @clients.take_requests() {
     lines = @respond(request) catch e {
       @clients.refuse(client, match e {
+        Refused(refused) => refused.reason
         Refusal(refusal) => refusal.message
         CannotStart(failure) => "can't start the app: {failure.reason}"
       })
@@ -74,6 +75,10 @@ fn Daemon.respond(edit self, request: Request) -> Text {
   match request {
     :play(move) => {
       @play(move)
+      ""
+    }
+    :input(button) => {
+      @send_input(button)
       ""
     }
     :status => @status()
@@ -96,6 +101,13 @@ fn Daemon.play(edit self, move: Move) {
   @carry_out()
 }
 
+fn Daemon.send_input(edit self, button: Str) {
+  name = @switcher.focus() else fail Refused { reason: "no app has the focus" }
+  if not @processes.send_input(name, button) {
+    fail Refused { reason: "{name} isn't reading its input" }
+  }
+}
+
 fn Daemon.carry_out(edit self) {
   for transition in @switcher.take_transitions() {
     @processes.carry_out(transition)
@@ -104,7 +116,7 @@ fn Daemon.carry_out(edit self) {
 }
 
 fn Daemon.status(self) -> Text {
-  var text = "focus: {@switcher.screen.focus() else "(home screen)"}\n"
+  var text = "focus: {@switcher.focus() else "(home screen)"}\n"
   for name, each in @switcher.roster.apps {
     pid = @processes.pid(name) else continue
     work = if each.work is some(kind) { "  {kind.name}" } else { "" }

@@ -17,13 +17,14 @@ data Options {
 Options is cli.Cli { socket as "--socket PATH", action as "COMMAND" }
 
 type Action =
-  | serve(Serve)        // run the daemon
-  | launch(app: Text)   // bring an app to the foreground, starting it if necessary
-  | overlay(app: Text)  // open an app over whatever is on the screen
-  | dismiss             // close the overlay
-  | home                // go to the home screen
-  | status              // show each app's state
-  | timeline            // show each transition so far
+  | serve(Serve)         // run the daemon
+  | launch(app: Text)    // bring an app to the foreground, starting it if necessary
+  | overlay(app: Text)   // open an app over whatever is on the screen
+  | dismiss              // close the overlay
+  | home                 // go to the home screen
+  | input(button: Text)  // send a button press to the app that has the focus
+  | status               // show each app's state
+  | timeline             // show each transition so far
 
 data Serve {
   apps: cli.File,               // the folder that has a program for each app
@@ -77,6 +78,7 @@ fn main() -> u8 {
     :overlay(name) => send(socket, "overlay {name}")
     :dismiss => send(socket, "dismiss")
     :home => send(socket, "home")
+    :input(button) => send(socket, "input {button}")
     :status => send(socket, "status")
     :timeline => send(socket, "timeline")
   }

@@ -186,3 +186,15 @@ test "a download gets turns until the player cuts one short" {
       """
   })
 }
+
+test "input goes to the app that has the focus, and to no other" {
+  with_daemon(() => {
+    play(["launch game", "input A", "overlay menu", "input B", "dismiss"])
+    expect run_command("input X") == CommandResult {}
+    play(["home"])
+    expect exchange("input Y\n") == "error: no app has the focus\n"
+    wait(1s)
+    expect Exec.stdin_of(0) == "focus\ninput A\nblur\nfocus\ninput X\nsave 1 2000\n"
+    expect Exec.stdin_of(1) == "focus\ninput B\nsave 1 2000\n"
+  })
+}

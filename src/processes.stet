@@ -101,6 +101,11 @@ fn Processes.notify(edit self, name: Text, notice: Text) {
   link.unsent = if @running.send(name, notice) is :full { notice } else { none }
 }
 
+// Returns false if the app isn't reading. Input mustn't overtake the notice that gives the focus.
+pub fn Processes.send_input(edit self, name: Text, button: Str) -> Bool {
+  @links[name].unsent is none and @running.send(name, "input {button}\n") is :queued
+}
+
 // Waits for something to report. Canceling it loses nothing.
 pub fn Processes.wait(edit self) { @running.wait() }
 

@@ -70,6 +70,7 @@ test "an app that's far behind with its reading still gets the latest notice" {
   }
 
   processes.follow([:shown(:covered), saving])
+  expect not processes.send_input("game", "A")
   _ = processes.reports_within(5s)
   expect Exec.stdin_of(0).ends_with("\nsave 7 2000\n") and Exec.stdin_of(0).size < 70_000
 }

@@ -2,7 +2,7 @@
 // of which is "ok" or begins with "error: ".
 import ./roster { Move }
 
-pub type Request = play(Move) | status | timeline
+pub type Request = play(Move) | input(Text) | status | timeline
 
 pub data Refused { reason: Text }
 
@@ -18,10 +18,11 @@ pub fn parse(line: [u8]) -> Request {
     ["overlay", name] => :play(:overlay(checked_name(name)))
     ["dismiss"] => :play(:dismiss)
     ["home"] => :play(:home)
+    ["input", button] => :input(button)
     ["status"] => :status
     ["timeline"] => :timeline
     else => fail Refused {
-      reason: "expected launch APP, overlay APP, dismiss, home, status or timeline",
+      reason: "expected launch APP, overlay APP, dismiss, home, input BUTTON, status or timeline",
     }
   }
 }

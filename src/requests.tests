@@ -3,10 +3,11 @@ test parse {
   " overlay  menu "  => :play(:overlay("menu"))
   "dismiss"          => :play(:dismiss)
   "home"             => :play(:home)
+  "input A"          => :input("A")
   "status"           => :status
   "timeline"         => :timeline
 }
 
-expect parse(each("", "launch", "launch a b", "home now", "HOME")) fails Refused { .. }
+expect parse(each("", "launch", "launch a b", "home now", "HOME", "input")) fails Refused { .. }
 expect parse("launch {each("..", ".hidden", "../x", "/bin/sh", "a/b", "é")}") fails Refused { .. }
 expect parse([0xff]) fails Refused { .. }

@@ -11,8 +11,6 @@ pub fn Screen.role_of(self, name: Str) -> Role? {
   if @overlay is none { :foreground } else { :covered }
 }
 
-pub fn Screen.focus(self) -> Text? { @overlay else @front }
-
 pub table Refusal  | message: Str {
   already_in_front | "the app in front can't be its own overlay"
   no_overlay       | "no overlay is open"
@@ -46,10 +44,17 @@ pub type Switcher { pub readonly screen: Screen = Screen {}, pub readonly roster
 
 pub fn Switcher.new(policy: Policy) -> Switcher { Switcher { roster: Roster.new(policy) } }
 
+// Returns none on the home screen.
+pub fn Switcher.focus(self) -> Text? {
+  claim every name: Text { (result == name) == @roster.state_of(name).has_focus() }
+
+  @screen.overlay else @screen.front
+}
+
 pub fn Switcher.play(edit self, move: Move, now: Duration) {
   claim if fails { identical(self, old self) }
   claim if move is :launch(name) { succeeds and @roster.state_of(name) == :shown(:foreground) }
-  claim if move is :home { succeeds and @screen.focus() is none }
+  claim if move is :home { succeeds and @screen == Screen {} }
 
   @screen = @screen.after(move)
   arrange(edit @roster, @screen, :player(move), now)

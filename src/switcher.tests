@@ -17,7 +17,7 @@ test "the departing app loses the focus before the next one gets it" {
 
 test "an overlay covers the app in front, and gives the focus back when it's dismissed" {
   var switcher = after_moves([:launch("game"), :overlay("menu")])
-  expect switcher.roster.state_of("game") == :shown(:covered) and switcher.screen.focus() == "menu"
+  expect switcher.roster.state_of("game") == :shown(:covered) and switcher.focus() == "menu"
 
   switcher.play(:dismiss, 1s)
   expect switcher.roster.state_of("game") == :shown(:foreground)
@@ -38,7 +38,7 @@ test "launching the overlay brings it to the front" {
 
 test "going home sends both the app and its overlay away" {
   var switcher = after_moves([:launch("game"), :overlay("menu"), :home])
-  expect switcher.screen.focus() is none and switcher.next_due() == 2s
+  expect switcher.focus() is none and switcher.next_due() == 2s
 
   switcher.acknowledge("menu", 1, 1s)
   switcher.tick(2s)
