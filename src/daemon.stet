@@ -1,6 +1,7 @@
 // The event loop, which joins the rules to the socket, the processes and the clock.
+import sockets
 import tasks
-import ./app { Policy }
+import ./app { Policy, Rest, Turn }
 import ./clients { Clients }
 import ./processes { CannotStart, Processes }
 import ./requests { Refused, Request }
@@ -14,9 +15,11 @@ type Daemon {
   timeline: Timeline,
   processes: Processes,
   clients: Clients,
+  is_stopping: Bool = false,
 }
 
-pub fn serve(socket: Path, apps_folder: Path, policy: Policy) {
+// Runs until a signal has come and the apps on the screen have had their time to save.
+pub fn serve(socket: Path, apps_folder: Path, policy: Policy, signals: sockets.SignalQueue) {
   var daemon = Daemon {
     started: Clock.monotonic(),
     switcher: Switcher.new(policy),
@@ -25,10 +28,34 @@ pub fn serve(socket: Path, apps_folder: Path, policy: Policy) {
     clients: Clients.listen(socket),
   }
 
-  while not tasks.is_canceled() {
-    daemon.wait()
+  while not daemon.is_done() {
+    (_, signal) = tasks.race(() => daemon.wait(), () => signals.next())
     daemon.handle_reports()
     daemon.handle_requests()
+    if signal is not none { daemon.begin_stopping() }
+  }
+
+  daemon.close_apps()
+}
+
+fn Daemon.begin_stopping(edit self) {
+  @is_stopping = true
+  @switcher.play(:home, @now()) catch _ { panic("going home is never refused") }
+  @carry_out()
+}
+
+fn Daemon.is_done(self) -> Bool {
+  @is_stopping and not @switcher.roster.apps.any((_, each) => each.state is :saving(_))
+}
+
+// The timeline ends with the daemon, so the log says whose progress is lost.
+fn Daemon.close_apps(edit self) {
+  @processes.kill_all()
+  for name, each in @switcher.roster.apps {
+    if each.state is :frozen(Rest { outcome: :unsaved, .. })
+        | :background(Turn { outcome: :unsaved, .. }) {
+      Log.line("{name} was closed without having saved")
+    }
   }
 }
 
@@ -88,6 +115,7 @@ fn Daemon.respond(edit self, request: Request) -> Text {
 
 // The process starts first, so that nothing changes if it can't.
 fn Daemon.play(edit self, move: Move) {
+  if @is_stopping { fail Refused { reason: "the daemon is stopping" } }
   if move is :launch(name) | :overlay(name) and @switcher.roster.state_of(name) is :closed {
     @processes.start(name)
   }

@@ -2,6 +2,7 @@
 import cli
 import error
 import io
+import sockets
 import system
 import ./app { Policy }
 import ./daemon
@@ -53,7 +54,12 @@ fn serve(socket: Path, options: Serve) -> u8 {
     rest: options.rest,
   }
 
-  daemon.serve(socket, options.apps.path(), policy) catch e { return io.report(1, "switcher: {e}") }
+  sockets.receive_signals([:term, :int, :hup], signals => {
+    daemon.serve(socket, options.apps.path(), policy, signals)
+  }) catch e {
+    return io.report(1, "switcher: {e}")
+  }
+
   0
 }
 

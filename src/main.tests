@@ -2,7 +2,8 @@
 import exec { Script, ScriptStep }
 import net
 import tasks
-import server/scenarios { CommandResult, run_command, start_command, wait }
+import unix
+import server/scenarios { CommandResult, HostProcess, run_command, start_command, wait }
 
 with scenarios
 
@@ -16,16 +17,16 @@ fn saver(delays: [Duration]) -> Script {
   Script { steps: steps + [:read_to_end] }
 }
 
-fn with_daemon(scene: fn()) {
+fn with_daemon(scene: fn(HostProcess)) {
   scenarios.run(main, autostart: false, () => {
     Exec.only_scripts = true
     Exec.register("apps/game", saver([500ms, 500ms]))
     Exec.register("apps/menu", saver([10ms]))
     Exec.register("apps/slow", saver([3s]))
     Exec.register("apps/crash", Script { steps: [:sleep(1s)], code: 3 })
-    _ = start_command("serve --apps apps")
+    daemon = start_command("serve --apps apps")
     wait(10ms)
-    scene()
+    scene(daemon)
   })
 }
 
@@ -53,7 +54,7 @@ fn story() -> Text {
 }
 
 test "a departing app saves and is frozen, and thaws when it returns" {
-  with_daemon(() => {
+  with_daemon(_ => {
     play(["launch game", "home"])
     expect Exec.signals.is_empty()
     wait(1s)
@@ -68,7 +69,7 @@ test "a departing app saves and is frozen, and thaws when it returns" {
 }
 
 test "a slow app is frozen at its deadline, and stays unsaved" {
-  with_daemon(() => {
+  with_daemon(_ => {
     play(["launch slow", "home"])
     wait(1.9s)
     expect Exec.signals.is_empty()
@@ -85,7 +86,7 @@ test "a slow app is frozen at its deadline, and stays unsaved" {
 }
 
 test "a late answer doesn't freeze an app that has returned" {
-  with_daemon(() => {
+  with_daemon(_ => {
     play(["launch game", "home", "launch game"])
     wait(5s)
     expect Exec.signals.is_empty()
@@ -94,7 +95,7 @@ test "a late answer doesn't freeze an app that has returned" {
 }
 
 test "an overlay that crashes gives the focus back, and can be started again" {
-  with_daemon(() => {
+  with_daemon(_ => {
     play(["launch game", "overlay crash"])
     wait(2s)
     expect story().ends_with("game covered -> foreground crash exited with code 3")
@@ -105,7 +106,7 @@ test "an overlay that crashes gives the focus back, and can be started again" {
 }
 
 test "a command that's refused changes nothing" {
-  with_daemon(() => {
+  with_daemon(_ => {
     play(["launch game"])
     for sent in [
       "launch absent\n",
@@ -123,7 +124,7 @@ test "a command that's refused changes nothing" {
 }
 
 test "the command line sends each command, and reports how it went" {
-  with_daemon(() => {
+  with_daemon(_ => {
     for command in ["launch game", "overlay menu", "dismiss", "home"] {
       expect run_command(command) == CommandResult {}
     }
@@ -139,14 +140,14 @@ test "the command line sends each command, and reports how it went" {
 }
 
 test "a second daemon leaves the first one's socket alone" {
-  with_daemon(() => {
+  with_daemon(_ => {
     expect run_command("serve --apps apps").exit_code == 1
     play(["launch game"])
   })
 }
 
 test "commands that arrive together are carried out one at a time" {
-  with_daemon(() => {
+  with_daemon(_ => {
     commands: List<Text> = ["launch game\n", "launch slow\n", "launch game\n", "overlay menu\n"]
     replies = simulate(only: [], () => tasks.map(commands, command => exchange(command)))
     expect replies.all(reply => reply == "ok\n") and Exec.calls.size == 3
@@ -164,7 +165,7 @@ test "commands that arrive together are carried out one at a time" {
 }
 
 test "a download gets turns until the player cuts one short" {
-  with_daemon(() => {
+  with_daemon(_ => {
     Exec.register("apps/store", Script {
       steps: [ScriptStep.stdout("work download\n")] + saver([0s]).steps,
     })
@@ -188,7 +189,7 @@ test "a download gets turns until the player cuts one short" {
 }
 
 test "input goes to the app that has the focus, and to no other" {
-  with_daemon(() => {
+  with_daemon(_ => {
     play(["launch game", "input A", "overlay menu", "input B", "dismiss"])
     expect run_command("input X") == CommandResult {}
     play(["home"])
@@ -196,5 +197,18 @@ test "input goes to the app that has the focus, and to no other" {
     wait(1s)
     expect Exec.stdin_of(0) == "focus\ninput A\nblur\nfocus\ninput X\nsave 1 2000\n"
     expect Exec.stdin_of(1) == "focus\ninput B\nsave 1 2000\n"
+  })
+}
+
+test "at a signal, the apps on the screen get their time to save" {
+  signal = each(unix.SignalKind.term, :int, :hup)
+  with_daemon(daemon => {
+    play(["launch game", "overlay slow"])
+    daemon.signal(signal)
+    wait(1s)
+    expect exchange("launch game\n") == "error: the daemon is stopping\n"
+    expect story().ends_with("game saving -> frozen/saved answered save 1 in time")
+    expect daemon.wait_for_exit(1.1s) == 0
+    expect daemon.stderr() == "\"slow\" was closed without having saved\n"
   })
 }

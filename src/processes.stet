@@ -129,6 +129,11 @@ pub fn Processes.take_reports(edit self) -> List<(Text, Report)> {
   reports
 }
 
+pub fn Processes.kill_all(edit self) {
+  @running.stop_all()
+  @links.clear()
+}
+
 fn Link.read(edit self, take bytes: List<u8>) -> List<Report> {
   var reports = List<Report>()
   loop {
