@@ -1,0 +1,156 @@
+// Plays random sessions on the switcher and on a model that shares none of its code. The model
+// has countdowns in place of deadlines, and steps through time half a second at a time.
+import ./app { State, Work }
+import ./samples { policy }
+import ./switcher { Switcher }
+import ./timeline
+
+type Who = a | b | c
+type Few = Int where 0 <= it <= 8
+
+type Step =
+  | launch(Who)
+  | overlay(Who)
+  | dismiss
+  | home
+  | answer(Who, is_stale: Bool)
+  | declare(Who, Work?)
+  | crash(Who)
+  | pass(Few)
+
+const beat = 500ms
+
+data ModelApp {
+  label: Text = "closed",
+  record: Text = "",
+  beats_left: Int = 0,
+  saves: Int = 0,
+  work: Work? = none,
+}
+
+fn ModelApp.is_on_screen(self) -> Bool { @label is "foreground" | "overlay" | "covered" }
+
+fn ModelApp.enter(edit self, label: Str, beats: Int = 0) {
+  @label = label
+  @beats_left = beats
+}
+
+fn ModelApp.depart(edit self) {
+  @saves += 1
+  @record = "unsaved"
+  @enter("saving", 4)
+}
+
+fn ModelApp.freeze(edit self) { @enter("frozen/{@record}", 6) }
+
+fn ModelApp.act_on_countdown(edit self) {
+  if @beats_left > 0 { return }
+  if @label == "saving" or @label.starts_with("background") {
+    @freeze()
+  } else if @label.starts_with("frozen") and @work is some(work) {
+    @enter("background/{@record}", if work is :music { 2 } else { 1 })
+  }
+}
+
+// Returns false if the step is refused.
+fn model_step(edit apps: [ModelApp], step: Step) -> Bool {
+  match step {
+    :launch(who) => for at in 0..apps.size {
+      if at == Int(who) {
+        apps[at].enter("foreground")
+      } else if apps[at].is_on_screen() {
+        apps[at].depart()
+      }
+    }
+    :overlay(who) => {
+      if apps[Int(who)].label is "foreground" | "covered" { return false }
+      apps[Int(who)].enter("chosen")
+      for edit each in apps {
+        if each.label == "overlay" { each.depart() }
+        if each.label == "foreground" { each.enter("covered") }
+      }
+
+      apps[Int(who)].enter("overlay")
+    }
+    :dismiss => {
+      at = apps.find_where(each => each.label == "overlay") else return false
+      apps[at].depart()
+    }
+    :home => for edit each in apps {
+      if each.is_on_screen() { each.depart() }
+    }
+    :answer(who, is_stale) => if apps[Int(who)].label == "saving" and not is_stale {
+      apps[Int(who)].record = "saved"
+      apps[Int(who)].freeze()
+    }
+    :declare(who, work) => {
+      edit each = apps[Int(who)]
+      if each.label.starts_with("background") and each.work != work { each.freeze() }
+      each.work = work
+    }
+    :crash(who) => apps[Int(who)] = ModelApp { saves: apps[Int(who)].saves }
+    :pass(beats) => for _ in 0..beats {
+      for edit each in apps {
+        each.beats_left -= 1
+        each.act_on_countdown()
+      }
+    }
+  }
+
+  has_overlay = apps.any(each => each.label == "overlay")
+  for edit each in apps {
+    if each.label == "covered" and not has_overlay { each.enter("foreground") }
+    each.act_on_countdown()
+  }
+
+  true
+}
+
+// Like the daemon, it only ticks while time passes if `next_due` says to.
+fn real_step(edit real: Switcher, edit now: Duration, step: Step, model: [ModelApp]) {
+  match step {
+    :launch(who) => real.play(:launch(who.name), now)
+    :overlay(who) => real.play(:overlay(who.name), now)
+    :dismiss => real.play(:dismiss, now)
+    :home => real.play(:home, now)
+    :answer(who, is_stale) => {
+      real.acknowledge(who.name, model[Int(who)].saves - if is_stale { 1 } else { 0 }, now)
+    }
+    :declare(who, work) => real.declare(who.name, work, now)
+    :crash(who) => real.note_exit(who.name, :code(1), now)
+    :pass(beats) => {
+      end = now + beat * beats
+      while real.next_due() is some(due) and due <= end { real.tick(due) }
+      now = end
+    }
+  }
+
+  real.tick(now)
+}
+
+test "the switcher agrees with the model, and its transitions tell the whole story" (
+  steps: List<Step>,
+) {
+  var real = Switcher.new(policy), now = 0s, model = List.filled(3, ModelApp {})
+  var replayed = Map<Text, State>()
+
+  // Random steps seldom get as far as a turn, so most sessions begin with apps that have work.
+  opening: List<Step> = [:launch(:a), :declare(:a, :music), :launch(:b), :declare(:b, :download)]
+  for step in (if steps.size % 4 == 0 { steps } else { opening + steps }) {
+    var is_accepted = true
+    real_step(edit real, edit now, step, model) catch _ { is_accepted = false }
+    expect is_accepted == model_step(edit model, step)
+
+    for transition in real.take_transitions() {
+      expect transition.from == (replayed.get(transition.name) else State.closed)
+      replayed[transition.name] = transition.to
+      expect replayed.count((_, state) => state.has_focus()) <= 1
+    }
+
+    for who in Who.all {
+      state = real.roster.state_of(who.name)
+      expect timeline.label(state) == model[Int(who)].label
+      expect state == (replayed.get(who.name) else State.closed)
+    }
+  }
+}
