@@ -97,7 +97,8 @@ fn Processes.signal_group(edit self, name: Text, signal: unix.SignalKind) {
 }
 
 fn Processes.notify(edit self, name: Text, notice: Text) {
-  edit link = @links.get(name) else panic("an app that isn't closed has a link")
+  // Exits are reported in batches, so one app's exit can give the focus to another that has gone.
+  edit link = @links.get(name) else return
   link.unsent = if @running.send(name, notice) is :full { notice } else { none }
 }
 

@@ -94,3 +94,11 @@ test "a turn thaws the app, and tells it how long it has" {
   expect processes.reports_within(1s) == [:work(:music), :work(none)]
   expect Exec.signals == [:cont, :stop] and Exec.stdin_of(0) == "turn music 1000\n"
 }
+
+// If an overlay and the app under it exit together, the first report gives the focus to the second.
+test "a transition for an app that has just exited is harmless" {
+  var processes = with_game([])
+  expect processes.reports_within(1s) == [:exited(:code(0))]
+  processes.follow([:shown(:covered), :shown(:foreground), :closed])
+  expect Exec.signals == [:kill]  // That came at its exit, for whatever was left of its group.
+}
