@@ -1,0 +1,211 @@
+#!/usr/bin/env python3
+"""Runs the built program with real processes, and checks in /proc what the kernel made of it."""
+import contextlib
+import os
+import signal
+import socket
+import subprocess
+import threading
+import time
+
+PROGRAM = os.environ["PROGRAM"]
+
+# Each has a helper in its process group, and `{before}` and `{on_save}` say how it behaves.
+APP = """#!/bin/sh
+sleep 600 &
+{before}
+while read -r notice ticket _; do
+  if [ "$notice" = save ]; then {on_save}; fi
+done
+"""
+SAVE = 'echo "saved $ticket"'
+
+
+def install(name, before="", on_save=SAVE):
+    os.makedirs("apps", exist_ok=True)
+    with open(f"apps/{name}", "w") as file:
+        file.write(APP.format(before=before, on_save=on_save))
+    os.chmod(f"apps/{name}", 0o755)
+
+
+def wait_for(condition, what):
+    deadline = time.monotonic() + 20
+    while not condition():
+        assert time.monotonic() < deadline, f"still waiting until {what}"
+        time.sleep(0.01)
+
+
+def connect():
+    connection = socket.socket(socket.AF_UNIX)
+    connection.connect("switcher.sock")
+    connection.settimeout(20)
+    return connection
+
+
+def send(command):
+    with connect() as connection:
+        connection.sendall(command.encode() + b"\n")
+        *lines, last = connection.makefile().read().splitlines()
+    assert last == "ok", (command, last)
+    return lines
+
+
+def status():
+    """Returns each app's state and process ID."""
+    return {name: (state, int(pid)) for name, state, _, pid, *_ in map(str.split, send("status")[1:])}
+
+
+def wait_for_state(name, state):
+    wait_for(lambda: status().get(name, ("closed",))[0] == state, f"{name} is {state}")
+
+
+def wait_for_line(text):
+    wait_for(lambda: any(text in line for line in send("timeline")), f"the timeline has {text!r}")
+
+
+def kernel_states(group):
+    """Returns the state letters of a group's living processes. T means stopped."""
+    states = []
+    for pid in filter(str.isdigit, os.listdir("/proc")):
+        with contextlib.suppress(OSError), open(f"/proc/{pid}/stat") as file:
+            state, _, its_group = file.read().rpartition(")")[2].split()[:3]
+            if int(its_group) == group and state != "Z":
+                states.append(state)
+    return "".join(states)
+
+
+def is_running(group):
+    states = kernel_states(group)
+    return states != "" and "T" not in states
+
+
+@contextlib.contextmanager
+def daemon(options):
+    process = subprocess.Popen([PROGRAM, "serve", "--apps", "apps", *options.split()])
+    try:
+        ask = lambda: subprocess.run([PROGRAM, "status"], capture_output=True).returncode == 0
+        wait_for(ask, "the daemon answers")
+        yield process
+    finally:
+        process.kill()
+        process.wait()
+
+
+def test_the_whole_group_freezes_and_thaws():
+    with daemon("--save-time 1m"):
+        subprocess.run([PROGRAM, "launch", "game"], check=True)
+        pid = status()["game"][1]
+        send("home")
+        wait_for_state("game", "frozen/saved")
+        wait_for(lambda: kernel_states(pid) == "TT", "the app and its helper are stopped")
+        send("launch game")
+        assert is_running(pid) and status()["game"] == ("foreground", pid)
+
+
+def test_a_late_answer_freezes_nothing():
+    install("slow", on_save=f"read -r _; {SAVE}")  # It only answers once it has the focus back.
+    with daemon("--save-time 200ms"):
+        send("launch slow")
+        send("home")
+        wait_for_state("slow", "frozen/unsaved")
+        send("launch slow")
+        wait_for_line("ignored a late answer to save 1")
+        state, pid = status()["slow"]
+        assert state == "foreground" and is_running(pid)
+
+
+def test_a_greedy_app_only_runs_in_its_turns():
+    install("greedy", before="echo work download; trap '' TSTP TERM; exec yes")
+    with daemon("--save-time 100ms --download-turn 100ms --rest 900ms"):
+        send("launch greedy")
+        send("home")
+        wait_for_line("earned a download turn")
+        pid = status()["greedy"][1]
+        running = []
+        end = time.monotonic() + 4
+        while time.monotonic() < end:
+            running.append(is_running(pid))
+            time.sleep(0.005)
+        # It's allowed a tenth. The rest of the margin is for a busy machine.
+        assert 0 < sum(running) / len(running) < 0.25, sum(running) / len(running)
+        assert status()["greedy"][0].endswith("/unsaved")
+
+
+def test_players_switching_at_once():
+    def player(commands):
+        for command in commands * 100:
+            send(command)
+            sent.append(command)
+
+    sent = []
+    install("other")
+    install("menu")
+    with daemon("--save-time 1m"):
+        sessions = [["launch game", "home"], ["launch other", "launch game"], ["overlay menu"] * 2]
+        players = [threading.Thread(target=player, args=[commands]) for commands in sessions]
+        for each in players:
+            each.start()
+        for each in players:
+            each.join()
+        assert len(sent) == 600
+
+        send("launch game")
+        for name in ["other", "menu"]:
+            wait_for_state(name, "frozen/saved")
+            wait_for(lambda: kernel_states(status()[name][1]) == "TT", f"{name} is stopped")
+        assert is_running(status()["game"][1])
+
+        states = {}
+        for _, name, before, arrow, after, *_ in map(str.split, send("timeline")):
+            assert states.get(name, "closed") == before
+            if arrow == "->":
+                states[name] = after
+            assert sum(state in ("foreground", "overlay") for state in states.values()) <= 1
+
+
+def test_an_app_that_is_killed_while_frozen_is_closed():
+    with daemon("--save-time 1m"):
+        send("launch game")
+        send("home")
+        wait_for_state("game", "frozen/saved")
+        pid = status()["game"][1]
+        os.kill(pid, signal.SIGKILL)
+        wait_for_line("game was killed by signal 9")
+        assert status() == {} and kernel_states(pid) == ""
+
+
+def test_no_app_outlives_the_daemon():
+    install("writer", on_save=f"sleep 0.2; echo done > progress; {SAVE}")
+    for stop, code in [(signal.SIGKILL, -signal.SIGKILL), (signal.SIGTERM, 0)]:
+        with daemon("--save-time 1m") as process:
+            send("launch game")
+            send("launch writer")
+            wait_for_state("game", "frozen/saved")
+            pids = [pid for _, pid in status().values()]
+            process.send_signal(stop)
+            assert process.wait(20) == code
+            wait_for(lambda: not any(map(kernel_states, pids)), "the apps are gone")
+            assert os.path.exists("progress") == (stop == signal.SIGTERM)
+
+
+def test_a_full_timeline_and_stalled_peers():
+    install("deaf", before="exec sleep 600")
+    with daemon("--save-time 200ms"), connect() as silent, connect() as stalled:
+        for _ in range(51_000):
+            send("launch deaf")
+            send("home")
+        send("launch deaf")
+        stalled.sendall(b"timeline\n")  # Its reply is never read.
+        silent.sendall(b"laun")
+        send("home")
+        wait_for_state("deaf", "frozen/unsaved")
+        lines = subprocess.check_output([PROGRAM, "timeline"], text=True).splitlines()
+        assert len(lines) == 100_001 and lines[0].endswith("earlier lines dropped)")
+
+
+install("game")
+for name, test in list(globals().items()):
+    if name.startswith("test_"):
+        began = time.monotonic()
+        test()
+        print(f"{name}: {time.monotonic() - began:.1f}s", flush=True)
