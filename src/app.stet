@@ -9,7 +9,7 @@ pub data Policy {
   music_turn: Duration,
   download_turn: Duration,
   rest: Duration,  // how long an app has to stay frozen to earn a turn
-}
+} where save_time > 0s, music_turn > 0s, download_turn > 0s, rest > 0s
 
 // The kinds of work that earn background time.
 pub type Work = music | download

@@ -70,6 +70,11 @@ pub fn Processes.carry_out(edit self, transition: Transition) {
 }
 
 fn signal_for(transition: Transition) -> unix.SignalKind? {
+  // Whatever is recorded as frozen is stopped, and whatever returns from that is continued.
+  claim (result == :stop) == (transition.to is :frozen(_))
+  claim (result == :cont)
+    == (transition.from is :frozen(_) and transition.to is not :frozen(_) | :closed)
+
   match (transition.from, transition.to) {
     (_, :closed) => none
     (_, :frozen(_)) => :stop

@@ -46,7 +46,9 @@ pub fn Roster.apply(edit self, name: Text, event: Event, cause: Cause, now: Dura
     else => (old self).state_of(name).role()
   }
 
-  // Each change is recorded, once and as it happened.
+  // Each change is recorded, once and as it happened, and no earlier record is lost.
+  claim @transitions.size >= old @transitions.size
+    and @transitions[..old @transitions.size] == old @transitions
   claim if @state_of(name) != (old self).state_of(name) {
     @transitions
       == old @transitions + [

@@ -1,5 +1,5 @@
 // What's on the screen, and how the player's moves change it.
-import ./app { Policy, Role, Ticket, Work }
+import ./app { Policy, Role, State, Ticket, Work }
 import ./roster { Cause, Ending, Move, Roster, Transition }
 
 // With neither an app in front nor an overlay, it's the home screen.
@@ -73,10 +73,26 @@ pub fn Switcher.declare(edit self, name: Text, work: Work?, now: Duration) {
   @roster.apply(name, :declared(work), :work_changed, now)
 }
 
+spec fn is_overdue(state: State, now: Duration) -> Bool {
+  (state is :saving(save) and save.deadline < now)
+    or (state is :background(turn) and turn.ends < now)
+}
+
 pub fn Switcher.tick(edit self, now: Duration) {
   claim @screen == old @screen
 
-  for name in @roster.apps.keys() { @roster.apply(name, :tick, :timer, now) }
+  // No app that's off the screen is left running past its time.
+  claim every name: Text { not is_overdue(@roster.state_of(name), now) }
+
+  names = @roster.apps.keys()
+  for at, name in names {
+    invariant every other: Text { @roster.state_of(other).role() == @screen.role_of(other) }
+    invariant every other: Text {
+      not is_overdue(@roster.state_of(other), now) or names[at..].has(other)
+    }
+
+    @roster.apply(name, :tick, :timer, now)
+  }
 }
 
 // If an overlay exits, the app under it gets the focus back.
@@ -88,6 +104,11 @@ pub fn Switcher.note_exit(edit self, name: Text, ending: Ending, now: Duration) 
 
 // When `tick` next has something to do.
 pub fn Switcher.next_due(self) -> Duration? {
+  // Sleeping until then doesn't let any app overstay.
+  claim every name: Text, now: Duration {
+    if is_overdue(@roster.state_of(name), now) { result is some(due) and due < now }
+  }
+
   @roster.apps.filter_map((_, each) => each.due(@roster.policy)).min()
 }
 
