@@ -1,6 +1,7 @@
 // These tests run the real main with scripted apps, a simulated socket and simulated time.
 import exec { Script, ScriptStep }
 import net
+import sockets
 import tasks
 import unix
 import server/scenarios { CommandResult, HostProcess, run_command, start_command, wait }
@@ -210,5 +211,26 @@ test "at a signal, the apps on the screen get their time to save" {
     expect story().ends_with("game saving -> frozen/saved answered save 1 in time")
     expect daemon.wait_for_exit(1.1s) == 0
     expect daemon.stderr() == "\"slow\" was closed without having saved\n"
+  })
+}
+
+test "another user's commands are refused" {
+  with_daemon(_ => {
+    stranger = sockets.Credentials { process: 99, user: 1234, group: 1234 }
+    Sockets.peer_credentials.answer_next(:known(stranger))
+    expect exchange("launch game\n") == "error: only the daemon's own user may send commands\n"
+    expect Exec.calls.is_empty()
+  })
+}
+
+test "input is refused once an app has fallen far behind, and switching still works" {
+  with_daemon(_ => {
+    Exec.register("apps/deaf", Script { steps: [:sleep(1h)] })
+    play(["launch deaf"])
+    replies = List.filled_by(40, _ => exchange("input {"A".repeat(4000)}\n"))
+    expect replies[0] == "ok\n" and replies[39] == "error: deaf isn't reading its input\n"
+    play(["home"])
+    wait(3s)
+    expect story().ends_with("deaf saving -> frozen/unsaved missed the deadline for save 1")
   })
 }
