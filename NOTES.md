@@ -16,3 +16,24 @@
    it used, it gets one turn of the usual length, and then has to rest again.
 5. An app that has left the screen can't keep running by ignoring the daemon.
 6. Every transition is in the timeline, including those that I cut short by switching again.
+
+## Other rules
+- An answer counts from when the daemon reads it. One that's read exactly at the deadline is late.
+- An app that missed its save still earns turns.
+- Each app earns its turns by itself, so several may be in the background at once.
+- An app's first turn comes a whole rest after it's frozen, so music pauses when it leaves the screen.
+- Reporting another kind of work, or none, ends the current turn.
+- The app in front can't be opened as its own overlay. Launching the overlay's app brings it to the front.
+- If an overlay exits, the app under it gets the focus. If that app exits, the overlay stays open.
+- When an app's main process exits, everything that it started is killed.
+- An app that can't be signaled is closed.
+- An app's name has only ASCII letters, digits, `-`, `_` and `.`, and doesn't begin with a dot.
+- An app with over 64 KB of unread notices, beyond what its pipe holds, is refused input. Of the
+  notices that don't fit, it only gets the latest.
+- The timeline is kept in memory. It has the latest 100,000 lines, and says how many it has dropped.
+  A late answer appears once, and an answer to a save that was never asked for doesn't appear.
+- Only the daemon's own user may send commands. A command has at most 4 KB, 64 clients are served at
+  a time, and one that's idle for 30 s is dropped.
+- At SIGTERM, SIGINT or SIGHUP the daemon goes home, refuses further switches and waits for the
+  saves. Then it kills every app, and logs those that were unsaved. If the daemon is killed, its
+  apps are killed too.
