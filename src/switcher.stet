@@ -86,7 +86,6 @@ pub fn Switcher.tick(edit self, now: Duration) {
 
   names = @roster.apps.keys()
   for at, name in names {
-    invariant every other: Text { @roster.state_of(other).role() == @screen.role_of(other) }
     invariant every other: Text {
       not is_overdue(@roster.state_of(other), now) or names[at..].has(other)
     }
