@@ -126,6 +126,11 @@ pub fn App.handle(edit self, event: Event, now: Duration, policy: Policy) {
       and save.deadline == now + policy.save_time
   }
 
+  // An app has its whole time to save, unless it answers, exits or is brought back.
+  claim if old @state is :saving(save) and now < save.deadline and event is not :show(_) | :exited {
+    @state == old @state or event == :acknowledged(save.ticket)
+  }
+
   claim if old @state is :saving(save) and event is :tick {
     if now < save.deadline {
       @state == old @state
@@ -150,6 +155,16 @@ pub fn App.handle(edit self, event: Event, now: Duration, policy: Policy) {
 
   claim if old @state is :background(turn) and event is :tick {
     if now < turn.ends { @state == old @state } else { @state is :frozen(_) }
+  }
+
+  // It has its whole turn too, unless it gives up that work, exits or is brought back.
+  claim if old @state is :background(turn) and now < turn.ends and event is not :show(_) | :exited {
+    @state == old @state or (event is :declared(work) and work != turn.work)
+  }
+
+  // Nothing in the background undoes a save.
+  claim if is_recorded_as(old @state, :saved) and event is not :show(_) | :exited {
+    is_recorded_as(@state, :saved)
   }
 
   match event {

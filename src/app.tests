@@ -49,6 +49,12 @@ test "leaving twice doesn't extend the deadline" {
   expect departing().after(:leave, 11s).state == departing().state
 }
 
+test "reporting work, or none, takes nothing from the time to save" {
+  reported = departing().after(:declared(each(none, some(Work.music), some(Work.download))), 11s)
+  expect reported.state == departing().state
+  expect reported.after(:acknowledged(1), 12s - 1us).state is :frozen(Rest { outcome: :saved, .. })
+}
+
 // An app that saved at 10s, and so may have a turn from 13s.
 fn resting(work: Work?) -> App {
   departing().after(:declared(work), 10s).after(:acknowledged(1), 10s)
