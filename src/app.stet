@@ -56,7 +56,7 @@ pub fn State.role(self) -> Role? {
 
 pub fn State.has_focus(self) -> Bool { self is :shown(role) and role.has_focus }
 
-spec fn is_recorded_as(state: State, outcome: Outcome) -> Bool {
+pub spec fn is_recorded_as(state: State, outcome: Outcome) -> Bool {
   match state {
     :frozen(rest) => rest.outcome == outcome
     :background(turn) => turn.outcome == outcome
@@ -71,7 +71,7 @@ spec fn answers_in_time(state: State, event: Event, now: Duration) -> Bool {
 pub type App {
   pub readonly state: State = :closed,
   pub readonly work: Work? = none,
-  last_ticket: Ticket = 0,
+  pub readonly last_ticket: Ticket = 0,
   // The saves that it was asked for and hasn't answered, including those that are over.
   pub readonly unanswered: Set<Ticket> = Set(),
 }

@@ -1,6 +1,6 @@
 // All the apps, and a record of each transition. Apps change one at a time, so the rule about the
 // focus holds in the middle of a switch too.
-import ./app { App, Event, Policy, State, Ticket }
+import ./app { App, Event, Policy, State, Ticket, Work }
 
 // What the player can do.
 pub type Move = launch(Text) | overlay(Text) | dismiss | home
@@ -28,6 +28,14 @@ pub fn Roster.new(policy: Policy) -> Roster { Roster { policy } }
 
 pub fn Roster.state_of(self, name: Str) -> State {
   if @apps.get(name) is some(found) { found.state } else { :closed }
+}
+
+pub spec fn Roster.work_of(self, name: Str) -> Work? {
+  if @apps.get(name) is some(found) { found.work } else { none }
+}
+
+pub spec fn Roster.last_ticket_of(self, name: Str) -> Ticket {
+  if @apps.get(name) is some(found) { found.last_ticket } else { 0 }
 }
 
 pub fn Roster.apply(edit self, name: Text, event: Event, cause: Cause, now: Duration) {

@@ -1,5 +1,5 @@
 // What's on the screen, and how the player's moves change it.
-import ./app { Policy, Role, State, Ticket, Work }
+import ./app { Outcome, Policy, Rest, Role, State, Ticket, Turn, Work, is_recorded_as }
 import ./roster { Cause, Ending, Move, Roster, Transition }
 
 // With neither an app in front nor an overlay, it's the home screen.
@@ -41,8 +41,44 @@ fn Screen.without(self, name: Str) -> Screen {
 pub type Switcher { pub readonly screen: Screen = Screen {}, pub readonly roster: Roster }
   // An app that's on the screen is running in its role, and so is neither saving nor frozen.
   claim every name: Text { @roster.state_of(name).role() == @screen.role_of(name) }
+  claim every method { @roster.policy == old @roster.policy }
+  // Nothing but an answer gets an app recorded as saved, and nothing but the clock starts a turn.
+  claim every method except [acknowledge] {
+    every name: Text {
+      is_recorded_as((old @roster).state_of(name), :saved)
+        or not is_recorded_as(@roster.state_of(name), :saved)
+    }
+  }
+  claim every method except [tick] {
+    every name: Text {
+      @roster.state_of(name) is not :background(_)
+        or @roster.state_of(name) == (old @roster).state_of(name)
+    }
+  }
+  // An app that has left the screen only gets more time to save by coming back to it.
+  claim every method {
+    every name: Text {
+      was = (old @roster).state_of(name)
+      @roster.state_of(name) is not :saving(_) or @roster.state_of(name) == was or was is :shown(_)
+    }
+  }
+  // Tickets are never reused, so the answer to an old save can't pass for a new one's.
+  claim every method {
+    every name: Text {
+      @roster.last_ticket_of(name) >= (old @roster).last_ticket_of(name)
+    }
+  }
+  // An app's work is what it last reported.
+  claim every method except [declare, note_exit] {
+    every name: Text { @roster.work_of(name) == (old @roster).work_of(name) }
+  }
 
-pub fn Switcher.new(policy: Policy) -> Switcher { Switcher { roster: Roster.new(policy) } }
+pub fn Switcher.new(policy: Policy) -> Switcher {
+  claim result.roster.policy == policy
+  claim every name: Text { result.roster.state_of(name) is :closed }
+
+  Switcher { roster: Roster.new(policy) }
+}
 
 // Returns none on the home screen.
 pub fn Switcher.focus(self) -> Text? {
@@ -51,24 +87,78 @@ pub fn Switcher.focus(self) -> Text? {
   @screen.overlay else @screen.front
 }
 
+// An app on the screen has its role. One that has just left has a new ticket and the whole time to
+// save, and the rest are as they were.
+spec fn follows_the_screen(
+  was: Roster,
+  apps: Roster,
+  name: Str,
+  screen: Screen,
+  now: Duration,
+) -> Bool {
+  if screen.role_of(name) is some(role) {
+    apps.state_of(name) == :shown(role)
+  } else if was.state_of(name) is :shown(_) {
+    apps.state_of(name) is :saving(save)
+      and save.ticket > was.last_ticket_of(name)
+      and save.ticket == apps.last_ticket_of(name)
+      and save.deadline == now + was.policy.save_time
+  } else {
+    apps.state_of(name) == was.state_of(name)
+  }
+}
+
 pub fn Switcher.play(edit self, move: Move, now: Duration) {
   claim if fails { identical(self, old self) }
   claim if move is :launch(name) { succeeds and @roster.state_of(name) == :shown(:foreground) }
+  claim if move is :launch(name) { succeeds and @screen == Screen { front: name } }
+  claim if move is :overlay(name) and old @screen.front != name {
+    succeeds and @screen == Screen { front: old @screen.front, overlay: name }
+  }
+
+  claim if move is :dismiss and old @screen.overlay is not none {
+    succeeds and @screen == Screen { front: old @screen.front }
+  }
+
   claim if move is :home { succeeds and @screen == Screen {} }
+  claim every name: Text { follows_the_screen(old @roster, @roster, name, @screen, now) }
 
   @screen = @screen.after(move)
   arrange(edit @roster, @screen, :player(move), now)
 }
 
+spec fn frozen_as(outcome: Outcome, since: Duration) -> State { :frozen(Rest { outcome, since }) }
+
 pub fn Switcher.acknowledge(edit self, name: Text, ticket: Ticket, now: Duration) {
   // A late answer can't freeze an app that has returned, or disturb any other on the screen.
   claim @screen == old @screen
+
+  // An answer to the current save counts if it beats the deadline, and any other changes nothing.
+  claim every each: Text {
+    was = (old @roster).state_of(each)
+    is_in_time =
+      each == name and was is :saving(save) and save.ticket == ticket and now < save.deadline
+    @roster.state_of(each) == if is_in_time { frozen_as(:saved, now) } else { was }
+  }
 
   @roster.apply(name, :acknowledged(ticket), :acknowledged(ticket), now)
 }
 
 pub fn Switcher.declare(edit self, name: Text, work: Work?, now: Duration) {
   claim @screen == old @screen
+  claim every each: Text {
+    @roster.work_of(each) == if each == name { work } else { (old @roster).work_of(each) }
+  }
+
+  // A report of work only ends a turn that's for other work. It never starts one, or ends a save.
+  claim every each: Text {
+    was = (old @roster).state_of(each)
+    if each == name and was is :background(turn) and work != turn.work {
+      @roster.state_of(each) == frozen_as(turn.outcome, now)
+    } else {
+      @roster.state_of(each) == was
+    }
+  }
 
   @roster.apply(name, :declared(work), :work_changed, now)
 }
@@ -78,8 +168,24 @@ spec fn is_overdue(state: State, now: Duration) -> Bool {
     or (state is :background(turn) and turn.ends < now)
 }
 
+// Saves, turns and rests end when their time is up and no sooner, and a turn is one allowance long.
+spec fn follows_the_clock(was: Roster, apps: Roster, name: Str, now: Duration) -> Bool {
+  state = apps.state_of(name)
+  policy = was.policy
+  match was.state_of(name) {
+    :saving(save) if now >= save.deadline => state == frozen_as(:unsaved, now)
+    :background(turn) if now >= turn.ends => state == frozen_as(turn.outcome, now)
+    :frozen(rest) if was.work_of(name) is some(work) and now >= rest.since + policy.rest => {
+      allowance = if work is :music { policy.music_turn } else { policy.download_turn }
+      state == :background(Turn { outcome: rest.outcome, work, ends: now + allowance })
+    }
+    else => state == was.state_of(name)
+  }
+}
+
 pub fn Switcher.tick(edit self, now: Duration) {
   claim @screen == old @screen
+  claim every name: Text { follows_the_clock(old @roster, @roster, name, now) }
 
   // No app that's off the screen is left running past its time.
   claim every name: Text { not is_overdue(@roster.state_of(name), now) }
@@ -90,12 +196,34 @@ pub fn Switcher.tick(edit self, now: Duration) {
       not is_overdue(@roster.state_of(other), now) or names[at..].has(other)
     }
 
+    invariant keeps_the_terms(old @roster, @roster)
+    invariant every other: Text {
+      if names[at..].has(other) {
+        @roster.state_of(other) == (old @roster).state_of(other)
+      } else {
+        follows_the_clock(old @roster, @roster, other, now)
+      }
+    }
+
     @roster.apply(name, :tick, :timer, now)
   }
 }
 
 // If an overlay exits, the app under it gets the focus back.
 pub fn Switcher.note_exit(edit self, name: Text, ending: Ending, now: Duration) {
+  claim @roster.state_of(name) is :closed
+  claim every each: Text {
+    @roster.work_of(each) == if each == name { none } else { (old @roster).work_of(each) }
+  }
+
+  // No other app leaves the screen, or has its save, its turn or its rest disturbed.
+  claim every other: Text {
+    was = (old @roster).state_of(other)
+    other == name
+      or @roster.state_of(other) == was
+      or (was is :shown(_) and @roster.state_of(other) is :shown(_))
+  }
+
   @screen = @screen.without(name)
   @roster.apply(name, :exited, :exit_of(name, ending), now)
   arrange(edit @roster, @screen, :exit_of(name, ending), now)
@@ -113,10 +241,19 @@ pub fn Switcher.next_due(self) -> Duration? {
 
 pub fn Switcher.take_transitions(edit self) -> List<Transition> { @roster.take_transitions() }
 
+// The policy and each app's work are the same, and no ticket is up for reuse.
+spec fn keeps_the_terms(was: Roster, apps: Roster) -> Bool {
+  apps.policy == was.policy and every name: Text {
+    apps.work_of(name) == was.work_of(name)
+      and apps.last_ticket_of(name) >= was.last_ticket_of(name)
+  }
+}
+
 // Gives each app its role on the screen, and sends the rest away. The app that gets the focus goes
 // last, when nobody else has it.
 fn arrange(edit apps: Roster, screen: Screen, cause: Cause, now: Duration) {
-  claim every name: Text { apps.state_of(name).role() == screen.role_of(name) }
+  claim every name: Text { follows_the_screen(old apps, apps, name, screen, now) }
+  claim keeps_the_terms(old apps, apps)
 
   names = apps.apps.keys()
   for at, name in names {
@@ -124,6 +261,15 @@ fn arrange(edit apps: Roster, screen: Screen, cause: Cause, now: Duration) {
       apps.state_of(other).role() is none
         or screen.role_of(other) is not none
         or names[at..].has(other)
+    }
+
+    invariant keeps_the_terms(old apps, apps)
+    invariant every other: Text {
+      if screen.role_of(other) is not none or names[at..].has(other) {
+        apps.state_of(other) == (old apps).state_of(other)
+      } else {
+        follows_the_screen(old apps, apps, other, screen, now)
+      }
     }
 
     if screen.role_of(name) is none { apps.apply(name, :leave, cause, now) }

@@ -1,4 +1,4 @@
-import ./app { Rest, Save }
+import ./app { Save }
 import ./samples { policy }
 
 fn after_moves(moves: [Move]) -> Switcher {
@@ -45,6 +45,14 @@ test "going home sends both the app and its overlay away" {
   expect switcher.roster.state_of("menu") is :frozen(Rest { outcome: :saved, .. })
   expect switcher.roster.state_of("game") is :frozen(Rest { outcome: :unsaved, .. })
   expect switcher.next_due() is none
+}
+
+test "an answer counts up to the last instant before the deadline" {
+  (now, outcome) = each((2s - 1us, Outcome.saved), (2s, Outcome.unsaved))
+  var switcher = after_moves([:launch("game"), :home])
+  switcher.acknowledge("game", 1, now)
+  switcher.tick(now)
+  expect switcher.roster.state_of("game") == :frozen(Rest { outcome, since: now })
 }
 
 test "a move that's already been made changes nothing" {
