@@ -3,7 +3,7 @@ import sockets
 import tasks
 import ./app { Policy, Rest, Turn }
 import ./clients { Clients }
-import ./processes { CannotStart, Processes }
+import ./processes { CannotStart, Processes, Report }
 import ./requests { Refused, Request }
 import ./roster { Move }
 import ./switcher { Refusal, Switcher }
@@ -18,16 +18,48 @@ type Daemon {
   is_stopping: Bool = false,
 }
 
-// Runs until a signal has come and the apps on the screen have had their time to save.
-pub fn serve(socket: Path, apps_folder: Path, policy: Policy, signals: sockets.SignalQueue) {
-  var daemon = Daemon {
+fn Daemon.new(socket: Path, apps_folder: Path, policy: Policy) -> Daemon {
+  Daemon {
     started: Clock.monotonic(),
     switcher: Switcher.new(policy),
     timeline: Timeline.new(),
     processes: Processes.new(apps_folder),
     clients: Clients.listen(socket),
   }
+}
 
+// It's the clock's latest reading, which came after any reports were read or any app was started.
+spec fn is_the_time(now: Duration) -> Bool {
+  last Daemon.now returned now
+    and after Processes.take_reports returned _ { Daemon.now called }
+    and after Processes.start returned _ { Daemon.now called }
+}
+
+spec fn was_reported(name: Text, report: Report) -> Bool {
+  last Processes.take_reports returned reports and reports.has((name, report))
+}
+
+// Runs until a signal has come and the apps on the screen have had their time to save.
+pub fn serve(socket: Path, apps_folder: Path, policy: Policy, signals: sockets.SignalQueue) {
+  claim before Switcher.new(given) { given == policy }
+
+  // The rules are only given what an app really reported, and the real time.
+  claim before Switcher.acknowledge(_, name, ticket, now) {
+    was_reported(name, :saved(ticket)) and is_the_time(now)
+  }
+
+  claim before Switcher.declare(_, name, work, now) {
+    was_reported(name, :work(work)) and is_the_time(now)
+  }
+
+  claim before Switcher.note_exit(_, name, ending, now) {
+    was_reported(name, :exited(ending)) and is_the_time(now)
+  }
+
+  claim before Switcher.tick(_, now) { is_the_time(now) }
+  claim before Switcher.play(_, _, now) { is_the_time(now) }
+
+  var daemon = Daemon.new(socket, apps_folder, policy)
   while not daemon.is_done() {
     (_, signal) = tasks.race(() => daemon.wait(), () => signals.next())
     daemon.handle_reports()
@@ -59,7 +91,11 @@ fn Daemon.close_apps(edit self) {
   }
 }
 
-fn Daemon.now(self) -> Duration { Clock.monotonic() - @started }
+fn Daemon.now(self) -> Duration {
+  claim last Clock.monotonic returned time and result == time - @started
+
+  Clock.monotonic() - @started
+}
 
 fn Daemon.wait(edit self) {
   time_left = if @switcher.next_due() is some(due) { due - @now() } else { forever }
@@ -69,8 +105,10 @@ fn Daemon.wait(edit self) {
 }
 
 fn Daemon.handle_reports(edit self) {
+  // The clock is read second, so that an answer never counts from before it was read.
+  reports = @processes.take_reports()
   now = @now()
-  for (name, report) in @processes.take_reports() {
+  for (name, report) in reports {
     match report {
       :saved(ticket) => @switcher.acknowledge(name, ticket, now)
       :work(work) => @switcher.declare(name, work, now)
