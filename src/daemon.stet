@@ -72,8 +72,7 @@ pub fn serve(socket: Path, apps_folder: Path, policy: Policy, signals: sockets.S
 
 fn Daemon.begin_stopping(edit self) {
   @is_stopping = true
-  @switcher.play(:home, @now()) catch _ { panic("going home is never refused") }
-  @carry_out()
+  @switch(:home) catch _ { panic("going home is never refused") }
 }
 
 fn Daemon.is_done(self) -> Bool {
@@ -158,7 +157,11 @@ fn Daemon.play(edit self, move: Move) {
     @processes.start(name)
   }
 
-  // Starting takes time, and a deadline that has passed meanwhile was missed and not cut short.
+  @switch(move)
+}
+
+fn Daemon.switch(edit self, move: Move) {
+  // A deadline may have passed while an app was starting, or other commands were being served.
   now = @now()
   @switcher.tick(now)
   @carry_out()

@@ -36,3 +36,28 @@ test "an answer counts from when a held-up daemon reads it, even if it beats the
     expect Exec.signals == [:stop]
   })
 }
+
+test "a deadline that passes while another app is starting was missed, and not cut short" {
+  with_departed_game(1h, (edit daemon) => {
+    Exec.register("apps/menu", Script { steps: [:read_to_end] })
+    wait(1998ms)
+    expect daemon.switcher.next_due() == daemon.now() + 1ms
+
+    sim.set_max_delay(10ms)  // Starting a program now takes a few milliseconds.
+    daemon.play(:launch("menu")) catch _ { panic("the menu didn't start") }
+    expect daemon.timeline.text().lines()[2].ends_with("missed the deadline for save 1")
+    expect Exec.signals == [:stop]
+  })
+}
+
+test "a deadline that has passed when its app is brought back was missed, and not cut short" {
+  (held_up_for, was_missed) = each((1998ms, false), (1999ms, true))
+  with_departed_game(1h, (edit daemon) => {
+    wait(held_up_for)
+    daemon.play(:launch("game")) catch _ { panic("it was refused") }
+    expect daemon.timeline.text().contains("missed the deadline for save 1") == was_missed
+    expect daemon.timeline.text().contains("cut save 1 short") == not was_missed
+    expect daemon.switcher.focus() == "game"
+    expect Exec.signals == if was_missed { [:stop, :cont] } else { [] }
+  })
+}

@@ -109,6 +109,11 @@ spec fn follows_the_screen(
 }
 
 pub fn Switcher.play(edit self, move: Move, now: Duration) {
+  // A save that was missed can't pass for one that was cut short, so `tick` has to come first.
+  proved require every name: Text {
+    if @roster.state_of(name) is :saving(save) { now < save.deadline }
+  }
+
   claim if fails { identical(self, old self) }
   claim if move is :launch(name) { succeeds and @roster.state_of(name) == :shown(:foreground) }
   claim if move is :launch(name) { succeeds and @screen == Screen { front: name } }
