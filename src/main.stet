@@ -8,6 +8,7 @@ import ./app { Policy }
 import ./daemon
 import ./remote
 import ./requests { Refused }
+import ./switcher { Switcher }
 
 // Moves a console's apps between the foreground, the background and being frozen.
 data Options {
@@ -45,6 +46,17 @@ Serve is cli.Cli {
 
 // Apps are told times in whole milliseconds.
 type Time = Duration where it >= 1ms, "has to be at least 1ms"
+
+// The rules run with the times that the command line gave.
+claim before Switcher.new(policy) {
+  any cli.read<Options>(_, _, _, _, _) returned options {
+    options.action is :serve(given)
+      and policy.save_time == given.save_time
+      and policy.music_turn == given.music_turn
+      and policy.download_turn == given.download_turn
+      and policy.rest == given.rest
+  }
+}
 
 fn serve(socket: Path, options: Serve) -> u8 {
   policy = Policy {

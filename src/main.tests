@@ -1,6 +1,7 @@
 // These tests run the real main with scripted apps, a simulated socket and simulated time.
 import exec { Script, ScriptStep }
 import net
+import sim
 import sockets
 import tasks
 import unix
@@ -18,14 +19,14 @@ fn saver(delays: [Duration]) -> Script {
   Script { steps: steps + [:read_to_end] }
 }
 
-fn with_daemon(scene: fn(HostProcess)) {
+fn with_daemon(options: Str = "", scene: fn(HostProcess)) {
   scenarios.run(main, autostart: false, () => {
     Exec.only_scripts = true
     Exec.register("apps/game", saver([500ms, 500ms]))
     Exec.register("apps/menu", saver([10ms]))
     Exec.register("apps/slow", saver([3s]))
     Exec.register("apps/crash", Script { steps: [:sleep(1s)], code: 3 })
-    daemon = start_command("serve --apps apps")
+    daemon = start_command("serve --apps apps {options}")
     wait(10ms)
     scene(daemon)
   })
@@ -232,5 +233,52 @@ test "input is refused once an app has fallen far behind, and switching still wo
     play(["home"])
     wait(3s)
     expect story().ends_with("deaf saving -> frozen/unsaved missed the deadline for save 1")
+  })
+}
+
+// Looks every 10ms, and returns each signal that was sent, with the milliseconds since the last.
+fn watch_signals(time: Duration) -> List<(Int, unix.SignalKind)> {
+  var seen = List<(Int, unix.SignalKind)>(), gap = 0
+  for _ in 0..time.ms() / 10 {
+    wait(10ms)
+    gap += 10
+    for signal in Exec.signals[seen.size..] { seen.push((replace(edit gap, 0), signal)) }
+  }
+
+  seen
+}
+
+test "signals come at the times that the options give, or else at the default ones" {
+  chosen = "--save-time 700ms --music-turn 300ms --download-turn 200ms --rest 1100ms"
+  (options, work, save_time, turn, rest) = each(
+    ("", "music", 2000, 1000, 3000),
+    ("", "download", 2000, 500, 3000),
+    (chosen, "music", 700, 300, 1100),
+    (chosen, "download", 700, 200, 1100),
+  )
+
+  sim.set_max_delay(0ms)
+  with_daemon(options, _ => {
+    Exec.register("apps/greedy", Script { steps: [:stdout("work {work}\n"), :read_to_end] })
+    play(["launch greedy", "home"])
+    wait(1ms)
+    expect watch_signals(Duration.from_ms(save_time + 2 * (rest + turn)))
+      == [(save_time, :stop), (rest, :cont), (turn, :stop), (rest, :cont), (turn, :stop)]
+    expect Exec.stdin_of(0) == "focus\nsave 1 {save_time}\n" + "turn {work} {turn}\n".repeat(2)
+  })
+}
+
+test "a daemon that was held up for an hour owes an app one turn, and not an hour's worth" {
+  sim.set_max_delay(0ms)
+  with_daemon(daemon => {
+    Exec.register("apps/greedy", Script { steps: [:stdout("work music\n"), :read_to_end] })
+    play(["launch greedy", "home"])
+    wait(2.5s)
+    daemon.signal(:stop)
+    wait(1h)
+    Exec.signals.clear()
+    daemon.signal(:cont)
+    wait(1ms)
+    expect watch_signals(5s) == [(10, :cont), (990, :stop), (3000, :cont), (1000, :stop)]
   })
 }

@@ -114,12 +114,12 @@ def test_a_late_answer_freezes_nothing():
         assert state == "foreground" and is_running(pid)
 
 
-def test_a_greedy_app_only_runs_in_its_turns():
-    install("greedy", before="echo work download; trap '' TSTP TERM; exec yes")
-    with daemon("--save-time 100ms --download-turn 100ms --rest 900ms"):
+def check_a_greedy_app_only_runs_in_its_turns(work):
+    install("greedy", before=f"echo work {work}; trap '' TSTP TERM; exec yes")
+    with daemon(f"--save-time 100ms --{work}-turn 100ms --rest 900ms"):
         send("launch greedy")
         send("home")
-        wait_for_line("earned a download turn")
+        wait_for_line(f"earned a {work} turn of 100ms")
         pid = status()["greedy"][1]
         running = []
         end = time.monotonic() + 4
@@ -129,6 +129,14 @@ def test_a_greedy_app_only_runs_in_its_turns():
         # It's allowed a tenth. The rest of the margin is for a busy machine.
         assert 0 < sum(running) / len(running) < 0.25, sum(running) / len(running)
         assert status()["greedy"][0].endswith("/unsaved")
+
+
+def test_a_greedy_download_only_runs_in_its_turns():
+    check_a_greedy_app_only_runs_in_its_turns("download")
+
+
+def test_greedy_music_only_runs_in_its_turns():
+    check_a_greedy_app_only_runs_in_its_turns("music")
 
 
 def test_players_switching_at_once():
