@@ -59,8 +59,15 @@ pub fn serve(socket: Path, apps_folder: Path, policy: Policy, signals: sockets.S
   claim before Switcher.tick(_, now) { is_the_time(now) }
   claim before Switcher.play(_, _, now) { is_the_time(now) }
 
+  // Transitions have one way out, and nothing else makes them up.
+  claim never uses Switcher.take_transitions except [Daemon.carry_out]
+  claim never uses Processes.carry_out except [Daemon.carry_out]
+  claim never uses Processes.signal_group except [Processes.carry_out]
+
   var daemon = Daemon.new(socket, apps_folder, policy)
   while not daemon.is_done() {
+    invariant daemon.is_caught_up()
+
     (_, signal) = tasks.race(() => daemon.wait(), () => signals.next())
     daemon.handle_reports()
     daemon.handle_requests()
@@ -69,6 +76,8 @@ pub fn serve(socket: Path, apps_folder: Path, policy: Policy, signals: sockets.S
 
   daemon.close_apps()
 }
+
+spec fn Daemon.is_caught_up(self) -> Bool { @switcher.roster.transitions.is_empty() }
 
 fn Daemon.begin_stopping(edit self) {
   @is_stopping = true
@@ -97,6 +106,9 @@ fn Daemon.now(self) -> Duration {
 }
 
 fn Daemon.wait(edit self) {
+  // No transition is left waiting while the daemon sleeps.
+  proved require @is_caught_up()
+
   time_left = if @switcher.next_due() is some(due) { due - @now() } else { forever }
   tasks.limit_waits(time_left, () => {
     tasks.cancel_when_with(edit @processes, () => @clients.wait(), (edit apps) => apps.wait())
@@ -104,6 +116,9 @@ fn Daemon.wait(edit self) {
 }
 
 fn Daemon.handle_reports(edit self) {
+  // However much the apps have to say, their time is checked.
+  claim Switcher.tick called
+
   // The clock is read second, so that an answer never counts from before it was read.
   reports = @processes.take_reports()
   now = @now()
@@ -121,6 +136,8 @@ fn Daemon.handle_reports(edit self) {
 
 fn Daemon.handle_requests(edit self) {
   for (client, request) in @clients.take_requests() {
+    invariant if (old self).is_caught_up() { @is_caught_up() }
+
     lines = @respond(request) catch e {
       @clients.refuse(client, match e {
         Refused(refused) => refused.reason
@@ -178,7 +195,16 @@ fn Daemon.send_input(edit self, button: Str) {
 }
 
 fn Daemon.carry_out(edit self) {
-  for transition in @switcher.take_transitions() {
+  // Each transition is made real and put in the timeline, once and in order.
+  spec pending = old @switcher.roster.transitions
+  claim before Processes.carry_out(_, next) { pending.get(Processes.carry_out.calls.size) == next }
+  claim before Timeline.add(_, next) { pending.get(Timeline.add.calls.size) == next }
+  claim @is_caught_up()
+  claim Processes.carry_out.calls.size == pending.size and Timeline.add.calls.size == pending.size
+
+  for at, transition in @switcher.take_transitions() {
+    invariant Processes.carry_out.calls.size == at and Timeline.add.calls.size == at
+
     @processes.carry_out(transition)
     @timeline.add(transition)
   }

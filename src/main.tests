@@ -282,3 +282,37 @@ test "a daemon that was held up for an hour owes an app one turn, and not an hou
     expect watch_signals(5s) == [(10, :cont), (990, :stop), (3000, :cont), (1000, :stop)]
   })
 }
+
+test "an app that gives up its work is stopped at once, and gets no more turns" {
+  with_daemon(_ => {
+    Exec.register("apps/store", Script {
+      steps: [
+        :stdout("work download\n"),
+        :read_until("turn "),
+        :stdout("work none\n"),
+        :read_to_end,
+      ],
+    })
+
+    play(["launch store", "home"])
+    wait(5.25s)
+    expect Exec.signals == [:stop, :cont, :stop]
+    wait(1m)
+    expect story().ends_with(
+      "store background/unsaved -> frozen/unsaved its work ended, which cut its download turn short"
+    )
+  })
+}
+
+test "an app that's having a turn when the daemon stops is logged if it missed its save" {
+  work = each("music", "download")
+  with_daemon(daemon => {
+    Exec.register("apps/greedy", Script { steps: [:stdout("work {work}\n"), :read_to_end] })
+    play(["launch greedy", "home"])
+    wait(5.25s)
+    expect exchange("status\n").contains("background/unsaved")
+    daemon.signal(:term)
+    expect daemon.wait_for_exit(100ms) == 0
+    expect daemon.stderr() == "\"greedy\" was closed without having saved\n"
+  })
+}

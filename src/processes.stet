@@ -64,6 +64,15 @@ pub fn Processes.carry_out(edit self, transition: Transition) {
     signal is not :stop or transition.to is :frozen(_)
   }
 
+  // An app that's recorded as frozen is sent that signal, and one that's thawed is continued.
+  claim if transition.to is :frozen(_) and transition.to != transition.from {
+    Processes.signal_group(name: transition.name, signal: :stop) called
+  }
+
+  claim if transition.from is :frozen(_) and transition.to is not :frozen(_) | :closed {
+    Processes.signal_group(name: transition.name, signal: :cont) called
+  }
+
   if transition.to == transition.from { return }
   if signal_for(transition) is some(signal) { @signal_group(transition.name, signal) }
   if notice_for(transition) is some(notice) { @notify(transition.name, notice) }
@@ -93,6 +102,12 @@ fn notice_for(transition: Transition) -> Text? {
 }
 
 fn Processes.signal_group(edit self, name: Text, signal: unix.SignalKind) {
+  // It goes to the whole group. Any other signal is to close the app, after that has failed.
+  claim Exec.signal called or children.Children<Text>.child(key: name) returned none
+  claim before Exec.signal(_, kind, is_for_group) {
+    Exec.signal returned :failed(_) or (kind == signal and is_for_group)
+  }
+
   // If the app has just exited, `wait` is about to report that.
   child = @running.child(name) else return
   if Exec.signal(child, signal, true) is :failed(cause) and cause is not :missing {

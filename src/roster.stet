@@ -23,6 +23,8 @@ pub type Roster {
       a == b or not (first.state.has_focus() and second.state.has_focus())
     }
   }
+  // So no change can go unrecorded.
+  claim every method except [apply] { identical(@apps, old @apps) }
 
 pub fn Roster.new(policy: Policy) -> Roster { Roster { policy } }
 
@@ -62,6 +64,13 @@ pub fn Roster.apply(edit self, name: Text, event: Event, cause: Cause, now: Dura
       == old @transitions + [
         Transition { at: now, name, from: (old self).state_of(name), to: @state_of(name), cause },
       ]
+  }
+
+  // No change is recorded that didn't happen.
+  claim every record in @transitions[old @transitions.size..] {
+    record.name == name
+      and record.from == (old self).state_of(name)
+      and record.to == @state_of(name)
   }
 
   edit subject = @apps.get_or_insert(name, App.new())

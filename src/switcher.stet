@@ -68,6 +68,10 @@ pub type Switcher { pub readonly screen: Screen = Screen {}, pub readonly roster
       @roster.last_ticket_of(name) >= (old @roster).last_ticket_of(name)
     }
   }
+  // A transition is kept until it's taken.
+  claim every method except [take_transitions] {
+    (old @roster.transitions).is_prefix_of(@roster.transitions)
+  }
   // An app's work is what it last reported.
   claim every method except [declare, note_exit] {
     every name: Text { @roster.work_of(name) == (old @roster).work_of(name) }

@@ -1,5 +1,5 @@
 // The transitions, in words.
-import ./app { State }
+import ./app { State, is_recorded_as }
 import ./roster { Cause, Ending, Move, Transition }
 
 // Keeps the latest lines, so that a daemon that's left running doesn't fill the memory.
@@ -8,6 +8,14 @@ pub type Timeline { capacity: Size, lines: Deque<Text> = Deque.of([]), dropped: 
 pub fn Timeline.new(capacity: Size = 100_000) -> Timeline { Timeline { capacity } }
 
 pub fn Timeline.add(edit self, transition: Transition) {
+  // Each transition adds a line, and the oldest is only dropped, and counted, if there's no room.
+  claim if old @lines.size < @capacity {
+    @lines.items() == (old @lines).items() + [line_for(transition)] and @dropped == old @dropped
+  } else {
+    @lines.items() == ((old @lines).items() + [line_for(transition)])[1..]
+      and @dropped == old @dropped + 1
+  }
+
   @lines.push_back(line_for(transition))
   if @lines.size > @capacity {
     @lines.pop_front()
@@ -27,6 +35,9 @@ pub fn Timeline.text(self) -> Text {
 }
 
 pub fn label(state: State) -> Text {
+  // The word "saved" is only shown for an app that's recorded as saved.
+  claim (result == "frozen/saved" or result == "background/saved") == is_recorded_as(state, :saved)
+
   match state {
     :closed => "closed"
     :shown(role) => role.name
