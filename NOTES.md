@@ -6,6 +6,10 @@
   for a missed one, so an app has to keep its own background progress.
 - **Does an app save when an overlay opens over it?** Here it doesn't. It loses the focus, but it's
   still on the screen and keeps running.
+- **Should a helper that has left its app's process group be frozen too?** The spec says to freeze
+  the group, so here it isn't. That can happen by accident: a helper under plain `timeout` keeps
+  running while its app is shown as `frozen/saved`. Holding it would take another design, such
+  as a cgroup for each app.
 
 ## Rules that must always hold
 1. Two apps never hold the input focus at once, not even in the middle of a switch.
@@ -14,7 +18,8 @@
 3. The app that I'm using is never frozen under me, least of all by the answer to an old save.
 4. Background time can't be banked. However long an app waited, and however little of its last turn
    it used, it gets one turn of the usual length, and then has to rest again.
-5. An app that has left the screen can't keep running by ignoring the daemon.
+5. An app that has left the screen can't keep its process group running by ignoring the daemon. This
+   doesn't hold a process that has left that group, or one that something else sends SIGCONT.
 6. Every transition is in the timeline, including those that I cut short by switching again.
 
 ## Other rules
@@ -25,7 +30,7 @@
 - Reporting another kind of work, or none, ends the current turn.
 - The app in front can't be opened as its own overlay. Launching the overlay's app brings it to the front.
 - If an overlay exits, the app under it gets the focus. If that app exits, the overlay stays open.
-- When an app's main process exits, everything that it started is killed.
+- When an app's main process exits, everything that it started is killed, even outside its group.
 - An app that can't be signaled is closed.
 - An app's name has only ASCII letters, digits, `-`, `_` and `.`, and doesn't begin with a dot.
 - An app with over 64 KB of unread notices, beyond what its pipe holds, is refused input. Of the

@@ -78,6 +78,9 @@ Its other output is ignored, and its errors go to the daemon's. examples/apps ha
 | `work music`, `work download` | It wants turns from now on. Send this before `saved`, which freezes it |
 | `work none` | It wants no more turns |
 
+Only the app's process group is frozen, so keep its helpers in that group. `setsid`, `set -m` and
+plain `timeout` take them out of it, and `timeout --foreground` doesn't.
+
 ## What's proved
 These are proved of the daemon's rules, for any events at any times:
 - At most one app has the input focus, even in the middle of a switch.

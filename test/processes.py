@@ -102,6 +102,30 @@ def test_the_whole_group_freezes_and_thaws():
         assert is_running(pid) and status()["game"] == ("foreground", pid)
 
 
+def test_a_helper_is_only_frozen_if_it_stays_in_the_group():
+    # Plain `timeout` makes a group of its own. NOTES.md gives this limit, in rule 5.
+    helper = "sh -c 'echo $PPID > {}; exec sleep 600' &"
+    install("timed", before=f"""
+        timeout --foreground 600 {helper.format("insider")}
+        timeout 600 {helper.format("outsider")}
+        until [ -s insider ] && [ -s outsider ]; do sleep 0.01; done""")
+    for victim in ["app", "daemon"]:
+        with daemon("--save-time 1m") as process:
+            send("launch timed")
+            pid = status()["timed"][1]
+            send("home")
+            wait_for_state("timed", "frozen/saved")
+            with open("outsider") as file:
+                outsider = int(file.read())
+            wait_for(lambda: kernel_states(pid) == "TTTT", "its whole group is stopped")
+            assert is_running(outsider)
+
+            os.kill(pid if victim == "app" else process.pid, signal.SIGKILL)
+            wait_for(lambda: kernel_states(pid) + kernel_states(outsider) == "", "all are gone")
+        os.remove("insider")
+        os.remove("outsider")
+
+
 def test_a_late_answer_freezes_nothing():
     install("slow", on_save=f"read -r _; {SAVE}")  # It only answers once it has the focus back.
     with daemon("--save-time 200ms"):
