@@ -59,7 +59,8 @@ pub fn serve(socket: Path, apps_folder: Path, policy: Policy, signals: sockets.S
   claim before Switcher.tick(_, now) { is_the_time(now) }
   claim before Switcher.play(_, _, now) { is_the_time(now) }
 
-  // Transitions have one way out, and nothing else makes them up.
+  // Transitions and button presses each have one way out, and nothing else makes them up.
+  claim never uses Processes.send_input except [Daemon.send_input]
   claim never uses Switcher.take_transitions except [Daemon.carry_out]
   claim never uses Processes.carry_out except [Daemon.carry_out]
   claim never uses Processes.signal_group except [Processes.carry_out]
@@ -188,6 +189,11 @@ fn Daemon.switch(edit self, move: Move) {
 }
 
 fn Daemon.send_input(edit self, button: Str) {
+  // A button press only goes to the one app that has the focus.
+  claim before Processes.send_input(_, name, _) {
+    (old @switcher.roster).state_of(name).has_focus()
+  }
+
   name = @switcher.focus() else fail Refused { reason: "no app has the focus" }
   if not @processes.send_input(name, button) {
     fail Refused { reason: "{name} isn't reading its input" }
