@@ -17,6 +17,8 @@ type Daemon {
   clients: Clients,
   is_stopping: Bool = false,
 }
+  // Every time is counted from the same start.
+  claim every method { @started == old @started }
 
 fn Daemon.new(socket: Path, apps_folder: Path, policy: Policy) -> Daemon {
   Daemon {

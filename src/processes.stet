@@ -59,9 +59,10 @@ pub fn Processes.pid(self, name: Text) -> Int? { Exec.pid(try @running.child(nam
 
 // Makes a transition real.
 pub fn Processes.carry_out(edit self, transition: Transition) {
-  // The signal that freezes is only sent for a transition into the frozen state.
-  claim before Processes.signal_group(_, _, signal) {
-    signal is not :stop or transition.to is :frozen(_)
+  // Only this app is signaled. It's only stopped if it's now frozen, and only continued if it
+  // isn't.
+  claim before Processes.signal_group(_, name, signal) {
+    name == transition.name and signal == if transition.to is :frozen(_) { :stop } else { :cont }
   }
 
   // An app that's recorded as frozen is sent that signal, and one that's thawed is continued.
