@@ -82,23 +82,43 @@ Only the app's process group is frozen, so keep its helpers in that group. `sets
 plain `timeout` take them out of it, and `timeout --foreground` doesn't.
 
 ## What's proved
-These are proved of the daemon's rules, for any events at any times:
+These are proved of the rules that the daemon calls, for any events at any times:
 - At most one app has the input focus, even in the middle of a switch.
 - An app is only recorded as saved if it answered its current save before the deadline, and such an
   answer always counts. A miss stays on record until the app is back on the screen or exits.
+- A departing app has the whole save time, unless it answers, exits or is brought back.
 - An app that's on the screen is never saving or frozen, and no answer, report of work or timer
   takes it off the screen.
-- A turn only starts after a whole rest, and is set to last exactly one allowance. Nothing extends
-  a turn or a save, and one that's overdue ends at the next check of the time.
-- Each change of state produces a record for the timeline. SIGSTOP is only chosen for a change into
-  a frozen state.
+- A turn only starts after a whole rest, and is set to last exactly one allowance. It only ends
+  early if the app gives up that work, exits or is brought back.
+- Nothing extends a turn or a save, and one that's overdue ends at the next check of the time.
+- Each change of state produces a record, and no change is recorded that didn't happen.
 
-The rest is only tested: that the event loop gives those rules the right events and times and
-carries out their records, the socket, the notices, the timeline's text and stopping the daemon.
-The tests use a model, simulated apps, and real processes whose states are read from /proc.
+These are proved of the daemon around them:
+- The rules run with the times that were read from the command line.
+- They're only given answers that were read from that app, and the clock's latest reading, taken
+  after the answers were read and any app was started.
+- A save that's past its deadline is recorded as missed before the player's next move is made.
+- Before the daemon sleeps, each record has been carried out and added to the timeline, once and in
+  order. The timeline only drops its oldest line, when it's full, and counts it.
+- An app is sent SIGSTOP just when it's recorded as frozen, and SIGCONT when it's thawed, unless it
+  has exited. The signal is addressed to its whole group.
+- A state is only labeled `frozen/saved` or `background/saved` if it's recorded as saved.
+- A button press only goes to the app that has the focus.
 
-It isn't a sandbox. A process that leaves its app's group, or is sent SIGCONT from outside, isn't
-held frozen. A turn or a save can overrun by as long as the daemon takes to wake.
+The proofs stop at the operating system, and at text. So these are only tested:
+- reading the options and their defaults, the commands and the apps' reports, and passing every
+  report on to the rules
+- how long the daemon sleeps, and so when each signal really comes
+- that a name leads to the right process, and that the kernel stops its group
+- the socket, the notices, the rest of the timeline's and the status's text, and stopping the daemon
+
+The tests use a model, simulated apps and time, and real processes whose states are read from /proc.
+That the command line's times are at least 1ms is checked at run time.
+
+It isn't a sandbox. A process that leaves its app's group, or is sent SIGCONT by anything but the
+daemon, isn't held frozen. A turn or a save can overrun by as long as the daemon takes to wake, or
+to finish the commands that it's serving.
 
 ## The code
 The rules are in src/app.stet (one app), src/roster.stet (all of them) and src/switcher.stet (the
