@@ -316,3 +316,24 @@ test "an app that's having a turn when the daemon stops is logged if it missed i
     expect daemon.stderr() == "\"greedy\" was closed without having saved\n"
   })
 }
+
+test "a departing app is told to save, and heard, in the middle of a burst of commands" {
+  sim.set_max_delay(0ms)
+  with_daemon(daemon => {
+    Exec.register("apps/quick", saver([0s]))
+    play(["launch quick"])
+    {
+      connections = List.filled_by(10, _ => net.connect_at("switcher.sock"))
+      wait(1s)
+      daemon.signal(:stop)
+      for at, connection in connections {
+        connection.add(if at == 0 { "home\n" } else { "status\n" })
+      }
+
+      daemon.signal(:cont)
+      expect connections[9].next() is some(reply) and reply.contains("frozen/saved")
+    } catch e {
+      panic("no reply: {e}")
+    }
+  })
+}

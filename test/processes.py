@@ -1,6 +1,7 @@
 #!/usr/bin/env python3
 """Runs the built program with real processes, and checks in /proc what the kernel made of it."""
 import contextlib
+import fcntl
 import os
 import signal
 import socket
@@ -91,6 +92,19 @@ def daemon(options):
         process.wait()
 
 
+@contextlib.contextmanager
+def loading(move, name):
+    """Sends a command whose app can't be loaded until the block ends, as if its disk had stalled."""
+    signal.signal(signal.SIGIO, signal.SIG_IGN)
+    with connect() as connection:
+        with open(f"apps/{name}") as file:
+            fcntl.fcntl(file, fcntl.F_SETLEASE, fcntl.F_WRLCK)
+            connection.sendall(f"{move} {name}\n".encode())
+            wait_for(lambda: fcntl.fcntl(file, fcntl.F_GETLEASE) != fcntl.F_WRLCK, "it's loading")
+            yield
+        connection.makefile().read()
+
+
 def test_the_whole_group_freezes_and_thaws():
     with daemon("--save-time 1m"):
         subprocess.run([PROGRAM, "launch", "game"], check=True)
@@ -161,6 +175,19 @@ def test_a_greedy_download_only_runs_in_its_turns():
 
 def test_greedy_music_only_runs_in_its_turns():
     check_a_greedy_app_only_runs_in_its_turns("music")
+
+
+def test_an_app_is_saved_and_frozen_while_another_loads():
+    install("patient", on_save=f"until [ -e go ]; do sleep 0.01; done; {SAVE}")
+    install("big")
+    with daemon("--save-time 1m"):
+        send("launch patient")
+        pid = status()["patient"][1]
+        send("home")
+        with loading("launch", "big"):
+            open("go", "w").close()
+            wait_for(lambda: kernel_states(pid) == "TT", "the app that answered is stopped")
+        assert [state for state, _ in status().values()] == ["frozen/saved", "foreground"]
 
 
 def test_players_switching_at_once():
