@@ -41,6 +41,9 @@ spec fn was_reported(name: Text, report: Report) -> Bool {
   last Processes.take_reports returned reports and reports.has((name, report))
 }
 
+// The apps have been sent their notices and listened to, and their times have been checked.
+spec fn has_tended_apps() -> Bool { Processes.wait called and Daemon.handle_reports called }
+
 // Runs until a signal has come and the apps on the screen have had their time to save.
 pub fn serve(socket: Path, apps_folder: Path, policy: Policy, signals: sockets.SignalQueue) {
   claim before Switcher.new(given) { given == policy }
@@ -60,6 +63,12 @@ pub fn serve(socket: Path, apps_folder: Path, policy: Policy, signals: sockets.S
 
   claim before Switcher.tick(_, now) { is_the_time(now) }
   claim before Switcher.play(_, _, now) { is_the_time(now) }
+
+  // However many commands are waiting, the apps are attended to between any two.
+  claim before Daemon.respond(_, _) {
+    after Daemon.respond returned _ { has_tended_apps() }
+      and after Daemon.respond failed _ { has_tended_apps() }
+  }
 
   // Transitions and button presses each have one way out, and nothing else makes them up.
   claim never uses Processes.send_input except [Daemon.send_input]

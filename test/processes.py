@@ -2,6 +2,7 @@
 """Runs the built program with real processes, and checks in /proc what the kernel made of it."""
 import contextlib
 import fcntl
+import itertools
 import os
 import signal
 import socket
@@ -188,6 +189,24 @@ def test_an_app_is_saved_and_frozen_while_another_loads():
             open("go", "w").close()
             wait_for(lambda: kernel_states(pid) == "TT", "the app that answered is stopped")
         assert [state for state, _ in status().values()] == ["frozen/saved", "foreground"]
+
+
+def test_every_timer_runs_during_any_kind_of_start():
+    install("player", before="echo work music", on_save=":")
+    install("big")
+    with open("apps/broken", "w") as file:
+        os.chmod(file.name, 0o755)
+    for move, name in itertools.product(["launch", "overlay"], ["big", "broken"]):
+        with daemon("--save-time 200ms --music-turn 200ms --rest 200ms"):
+            send("launch player")
+            send("launch game")
+            player, game = (pid for _, pid in status().values())
+            with loading(move, name):
+                wait_for(lambda: kernel_states(player) == "TT", "its time to save is over")
+                wait_for(lambda: is_running(player), "its turn begins")
+                wait_for(lambda: kernel_states(player) == "TT", "its turn is over")
+                assert is_running(game)
+            assert send("status")[0] == f"focus: {'big' if name == 'big' else 'game'}"
 
 
 def test_players_switching_at_once():
