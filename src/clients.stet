@@ -29,20 +29,19 @@ pub fn Clients.listen(socket: Path) -> Clients { Clients { listener: net.listen_
 // Sends replies, and waits for something to read. Canceling it loses nothing.
 pub fn Clients.wait(edit self) { @open.wait_and_accept([@listener.id()]) }
 
-// Each request has to be given to `answer` or `refuse`.
-pub fn Clients.take_requests(edit self) -> List<(ClientId, Request)> {
-  var found = List<(ClientId, Request)>()
+// Each request has to be given to `answer` or `refuse`. If more are left, `wait` returns at once.
+pub fn Clients.next_request(edit self) -> (ClientId, Request)? {
   while @open.next() is some(event) {
     match take event {
       :accepted(connection, _) => @admit(connection)
-      :data(id, bytes) => if @read(id, bytes) is some(request) { found.push((id, request)) }
+      :data(id, bytes) => if @read(id, bytes) is some(request) { return (id, request) }
       :read_closed(id) => if @unfinished.has(id) { @refuse(id, "the command has no line ending") }
       :closed(id, _) => _ = @unfinished.swap_remove(id)
       :writable(_) => {}
     }
   }
 
-  found
+  none
 }
 
 pub fn Clients.answer(edit self, id: ClientId, lines: Str) {

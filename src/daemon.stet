@@ -82,7 +82,7 @@ pub fn serve(socket: Path, apps_folder: Path, policy: Policy, signals: sockets.S
 
     (_, signal) = tasks.race(() => daemon.wait(), () => signals.next())
     daemon.handle_reports()
-    daemon.handle_requests()
+    daemon.handle_request()
     if signal is not none { daemon.begin_stopping() }
   }
 
@@ -146,22 +146,22 @@ fn Daemon.handle_reports(edit self) {
   @carry_out()
 }
 
-fn Daemon.handle_requests(edit self) {
-  for (client, request) in @clients.take_requests() {
-    invariant if (old self).is_caught_up() { @is_caught_up() }
+// Each round serves one command, so that a burst of them doesn't hold up the apps.
+fn Daemon.handle_request(edit self) {
+  claim if (old self).is_caught_up() { @is_caught_up() }
 
-    lines = @respond(request) catch e {
-      @clients.refuse(client, match e {
-        Refused(refused) => refused.reason
-        Refusal(refusal) => refusal.message
-        CannotStart(failure) => "can't start the app: {failure.reason}"
-      })
+  (client, request) = @clients.next_request() else return
+  lines = @respond(request) catch e {
+    @clients.refuse(client, match e {
+      Refused(refused) => refused.reason
+      Refusal(refusal) => refusal.message
+      CannotStart(failure) => "can't start the app: {failure.reason}"
+    })
 
-      continue
-    }
-
-    @clients.answer(client, lines)
+    return
   }
+
+  @clients.answer(client, lines)
 }
 
 fn Daemon.respond(edit self, request: Request) -> Text {
