@@ -28,6 +28,8 @@
 - Each app earns its turns by itself, so several may be in the background at once.
 - An app's first turn comes a whole rest after it's frozen, so music pauses when it leaves the screen.
 - Reporting another kind of work, or none, ends the current turn.
+- While an app loads, the screen stays as it was, and saves and turns keep their times. Other
+  commands, and a signal to stop, wait until it has loaded or been given up on, after about 30 s.
 - The app in front can't be opened as its own overlay. Launching the overlay's app brings it to the front.
 - If an overlay exits, the app under it gets the focus. If that app exits, the overlay stays open.
 - When an app's main process exits, everything that it started is killed, even outside its group.

@@ -99,6 +99,7 @@ These are proved of the daemon around them:
 - They're only given answers that were read from that app, and the clock's latest reading, taken
   after the answers were read and any app was started.
 - A save that's past its deadline is recorded as missed before the player's next move is made.
+- Between any two commands, the daemon polls the apps' pipes and checks their times.
 - Before the daemon sleeps, each record has been carried out and added to the timeline, once and in
   order. The timeline only drops its oldest line, when it's full, and counts it.
 - An app is sent SIGSTOP just when it's recorded as frozen, and SIGCONT when it's thawed, unless it
@@ -109,7 +110,8 @@ These are proved of the daemon around them:
 The proofs stop at the operating system, and at text. So these are only tested:
 - reading the options and their defaults, the commands and the apps' reports, and passing every
   report on to the rules
-- how long the daemon sleeps, and so when each signal really comes
+- how long the daemon sleeps, that it keeps time while an app loads, and so when each signal really
+  comes
 - that a name leads to the right process, and that the kernel stops its group
 - the socket, the notices, the rest of the timeline's and the status's text, and stopping the daemon
 
@@ -118,7 +120,7 @@ That the command line's times are at least 1ms is checked at run time.
 
 It isn't a sandbox. A process that leaves its app's group, or is sent SIGCONT by anything but the
 daemon, isn't held frozen. A turn or a save can overrun by as long as the daemon takes to wake, or
-to finish the commands that it's serving.
+to put one reply together.
 
 ## The code
 The rules are in src/app.stet (one app), src/roster.stet (all of them) and src/switcher.stet (the

@@ -11,6 +11,7 @@ import ./timeline { Timeline }
 
 type Daemon {
   started: MonotonicTime,
+  apps_folder: Path,
   switcher: Switcher,
   timeline: Timeline,
   processes: Processes,
@@ -23,9 +24,10 @@ type Daemon {
 fn Daemon.new(socket: Path, apps_folder: Path, policy: Policy) -> Daemon {
   Daemon {
     started: Clock.monotonic(),
+    apps_folder,
     switcher: Switcher.new(policy),
     timeline: Timeline.new(),
-    processes: Processes.new(apps_folder),
+    processes: Processes.new(),
     clients: Clients.listen(socket),
   }
 }
@@ -34,7 +36,7 @@ fn Daemon.new(socket: Path, apps_folder: Path, policy: Policy) -> Daemon {
 spec fn is_the_time(now: Duration) -> Bool {
   last Daemon.now returned now
     and after Processes.take_reports returned _ { Daemon.now called }
-    and after Processes.start returned _ { Daemon.now called }
+    and after Processes.add returned _ { Daemon.now called }
 }
 
 spec fn was_reported(name: Text, report: Report) -> Bool {
@@ -69,6 +71,9 @@ pub fn serve(socket: Path, apps_folder: Path, policy: Policy, signals: sockets.S
     after Daemon.respond returned _ { has_tended_apps() }
       and after Daemon.respond failed _ { has_tended_apps() }
   }
+
+  // Nothing else waits for a program to load.
+  claim never uses processes.load except [Daemon.start]
 
   // Transitions and button presses each have one way out, and nothing else makes them up.
   claim never uses Processes.send_input except [Daemon.send_input]
@@ -117,12 +122,17 @@ fn Daemon.now(self) -> Duration {
   Clock.monotonic() - @started
 }
 
-fn Daemon.wait(edit self) {
+fn Daemon.time_to_sleep(self) -> Duration {
   // No transition is left waiting while the daemon sleeps.
   proved require @is_caught_up()
 
-  time_left = if @switcher.next_due() is some(due) { due - @now() } else { forever }
-  tasks.limit_waits(time_left, () => {
+  if @switcher.next_due() is some(due) { due - @now() } else { forever }
+}
+
+fn Daemon.wait(edit self) {
+  proved require @is_caught_up()
+
+  tasks.limit_waits(@time_to_sleep(), () => {
     tasks.cancel_when_with(edit @processes, () => @clients.wait(), (edit apps) => apps.wait())
   })
 }
@@ -183,10 +193,30 @@ fn Daemon.respond(edit self, request: Request) -> Text {
 fn Daemon.play(edit self, move: Move) {
   if @is_stopping { fail Refused { reason: "the daemon is stopping" } }
   if move is :launch(name) | :overlay(name) and @switcher.roster.state_of(name) is :closed {
-    @processes.start(name)
+    @start(name)
   }
 
   @switch(move)
+}
+
+// However long the program takes to load, the other apps carry on. Only other commands wait.
+fn Daemon.start(edit self, name: Text) {
+  // An answer that came meanwhile gets to the rules before the move does.
+  claim after Processes.wait returned _ { Daemon.handle_reports called }
+  claim @is_caught_up()
+
+  folder = copy @apps_folder
+  (_, started) = tasks.race(() => @tend_apps(), () => processes.load(folder, name))
+  @handle_reports()
+  @processes.add(name, started)
+}
+
+// Runs until it's canceled, and leaves the reports that its last wait found for the caller.
+fn Daemon.tend_apps(edit self) {
+  while not tasks.is_canceled() {
+    @handle_reports()
+    tasks.limit_waits(@time_to_sleep(), () => @processes.wait())
+  }
 }
 
 fn Daemon.switch(edit self, move: Move) {

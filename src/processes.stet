@@ -24,16 +24,14 @@ type Link {
 }
 
 pub type Processes {
-  folder: Path,
   running: children.Children<Text> = children.Children<Text>.new(max_queued_bytes),
   links: Map<Text, Link> = Map(),
 }
 
-pub fn Processes.new(folder: Path) -> Processes { Processes { folder } }
+pub fn Processes.new() -> Processes { Processes {} }
 
-pub fn Processes.start(edit self, name: Text) {
-  require not @links.has(name)
-
+// Starts an app's program, for `add`. That takes as long as its disk does.
+pub fn load(folder: Path, name: Str) -> exec.StartResult {
   options = exec.Start {
     input: :pipe,
     output: :pipe,
@@ -43,8 +41,13 @@ pub fn Processes.start(edit self, name: Text) {
   }
 
   // As a Path, the name can only choose among the programs in the folder.
-  program: Path = "{@folder}/{name}"
-  started = exec.start(exec.any_program(exec.path_argument(program)), options)
+  program: Path = "{folder}/{name}"
+  exec.start(exec.any_program(exec.path_argument(program)), options)
+}
+
+pub fn Processes.add(edit self, name: Text, take started: exec.StartResult) {
+  require not @links.has(name)
+
   match started {
     :started(_) => {}
     :not_runnable => fail CannotStart { reason: "it isn't a program" }

@@ -10,8 +10,8 @@ with Exec, Scripts = FakeExec.new(),
 
 fn with_game(steps: List<ScriptStep>) -> Processes {
   Exec.register("apps/game", Script { steps })
-  var processes = Processes.new("apps")
-  processes.start("game")
+  var processes = Processes.new()
+  processes.add("game", load("apps", "game"))
   processes
 }
 
@@ -84,8 +84,9 @@ test "an app that can't be frozen is closed" {
 
 test "a program that's missing or can't be run doesn't start" {
   Exec.register("apps/text", Script { runnable: false })
-  var processes = Processes.new("apps")
-  expect processes.start(each("text", "absent")) fails CannotStart { .. }
+  var processes = Processes.new()
+  name = each("text", "absent")
+  expect processes.add(name, load("apps", name)) fails CannotStart { .. }
 }
 
 test "a turn thaws the app, and tells it how long it has" {
