@@ -1,5 +1,5 @@
 // These tests take the event loop's steps by hand, to hold it up at an awkward moment.
-import exec { Script }
+import exec { Script, ScriptStep }
 import sim
 import server/scenarios { wait }
 import ./samples { policy }
@@ -8,11 +8,14 @@ with scenarios
 
 // The game has just left the screen, and answers after this long.
 fn with_departed_game(delay: Duration, scene: fn(edit Daemon)) {
+  with_departed_script([:sleep(delay), :stdout("saved 1\n"), :read_to_end], scene)
+}
+
+// The game has just left the screen, and takes these steps once it's told to save.
+fn with_departed_script(steps: List<ScriptStep>, scene: fn(edit Daemon)) {
   sim.set_max_delay(0ms)
   scenarios.run(() => 0, autostart: false, () => {
-    Exec.register("apps/game", Script {
-      steps: [:read_until("save 1 "), :sleep(delay), :stdout("saved 1\n"), :read_to_end],
-    })
+    Exec.register("apps/game", Script { steps: [ScriptStep.read_until("save 1 ")] + steps })
 
     {
       var daemon = Daemon.new("switcher.sock", "apps", policy)
@@ -26,12 +29,16 @@ fn with_departed_game(delay: Duration, scene: fn(edit Daemon)) {
   })
 }
 
+fn Daemon.resume_after(edit self, held_up_for: Duration) {
+  wait(held_up_for)
+  @processes.wait()
+  @handle_reports()
+}
+
 test "an answer counts from when a held-up daemon reads it, even if it beats the timer" {
   (held_up_for, label) = each((1998ms, "frozen/saved"), (1999ms, "frozen/unsaved"))
   with_departed_game(1s, (edit daemon) => {
-    wait(held_up_for)
-    daemon.processes.wait()
-    daemon.handle_reports()
+    daemon.resume_after(held_up_for)
     expect timeline.label(daemon.switcher.roster.state_of("game")) == label
     expect Exec.signals == [:stop]
   })
@@ -59,5 +66,31 @@ test "a deadline that has passed when its app is brought back was missed, and no
     expect daemon.timeline.text().contains("cut save 1 short") == not was_missed
     expect daemon.switcher.focus() == "game"
     expect Exec.signals == if was_missed { [:stop, :cont] } else { [] }
+  })
+}
+
+test "a deadline that has passed when its app exits was missed, and not cut short" {
+  (held_up_for, was_missed) = each((1998ms, false), (1999ms, true), (1h, true))
+  with_departed_script([:sleep(held_up_for)], (edit daemon) => {
+    daemon.resume_after(held_up_for)
+    expect daemon.switcher.roster.state_of("game") is :closed
+    expect daemon.timeline.text().contains("missed the deadline for save 1") == was_missed
+    expect daemon.timeline.text().contains("cut save 1 short") == not was_missed
+  })
+}
+
+test "a turn that has run out when its app gives up its work wasn't cut short" {
+  steps: List<ScriptStep> = [
+    :stdout("work music\n"),
+    :sleep(1h),
+    :stdout("work none\n"),
+    :read_to_end,
+  ]
+  with_departed_script(steps, (edit daemon) => {
+    tasks.limit_waits(5.5s, () => daemon.tend_apps())
+    expect daemon.switcher.roster.state_of("game") is :background(_)
+    daemon.resume_after(1h)
+    expect daemon.timeline.text().ends_with("its music turn is over\n")
+    expect daemon.switcher.next_due() is none
   })
 }
