@@ -64,6 +64,11 @@ pub spec fn is_recorded_as(state: State, outcome: Outcome) -> Bool {
   }
 }
 
+pub spec fn is_overdue(state: State, now: Duration) -> Bool {
+  (state is :saving(save) and save.deadline < now)
+    or (state is :background(turn) and turn.ends < now)
+}
+
 spec fn answers_in_time(state: State, event: Event, now: Duration) -> Bool {
   state is :saving(save) and event == :acknowledged(save.ticket) and now < save.deadline
 }

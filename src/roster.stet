@@ -1,6 +1,6 @@
 // All the apps, and a record of each transition. Apps change one at a time, so the rule about the
 // focus holds in the middle of a switch too.
-import ./app { App, Event, Policy, State, Ticket, Work }
+import ./app { App, Event, Policy, State, Ticket, Work, is_overdue }
 
 // What the player can do.
 pub type Move = launch(Text) | overlay(Text) | dismiss | home
@@ -40,7 +40,14 @@ pub spec fn Roster.last_ticket_of(self, name: Str) -> Ticket {
   if @apps.get(name) is some(found) { found.last_ticket } else { 0 }
 }
 
+pub spec fn Roster.is_up_to_date(self, now: Duration) -> Bool {
+  every name: Text { not is_overdue(@state_of(name), now) }
+}
+
 pub fn Roster.apply(edit self, name: Text, event: Event, cause: Cause, now: Duration) {
+  // Only the clock may end a save or a turn that's overdue, so nothing else can hide that it was.
+  proved require event is :tick or not is_overdue(@state_of(name), now)
+
   // The focus has to be taken from its holder before it's given to another.
   proved require if event is :show(role) and role.has_focus {
     every other: Text { other == name or not @state_of(other).has_focus() }

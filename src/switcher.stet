@@ -1,5 +1,5 @@
 // What's on the screen, and how the player's moves change it.
-import ./app { Outcome, Policy, Rest, Role, State, Ticket, Turn, Work, is_recorded_as }
+import ./app { Outcome, Policy, Rest, Role, State, Ticket, Turn, Work, is_overdue, is_recorded_as }
 import ./roster { Cause, Ending, Move, Roster, Transition }
 
 // With neither an app in front nor an overlay, it's the home screen.
@@ -114,6 +114,7 @@ spec fn follows_the_screen(
 
 pub fn Switcher.play(edit self, move: Move, now: Duration) {
   // A save that was missed can't pass for one that was cut short, so `tick` has to come first.
+  proved require @roster.is_up_to_date(now)
   proved require every name: Text {
     if @roster.state_of(name) is :saving(save) { now < save.deadline }
   }
@@ -139,6 +140,8 @@ pub fn Switcher.play(edit self, move: Move, now: Duration) {
 spec fn frozen_as(outcome: Outcome, since: Duration) -> State { :frozen(Rest { outcome, since }) }
 
 pub fn Switcher.acknowledge(edit self, name: Text, ticket: Ticket, now: Duration) {
+  proved require @roster.is_up_to_date(now)
+
   // A late answer can't freeze an app that has returned, or disturb any other on the screen.
   claim @screen == old @screen
 
@@ -154,6 +157,8 @@ pub fn Switcher.acknowledge(edit self, name: Text, ticket: Ticket, now: Duration
 }
 
 pub fn Switcher.declare(edit self, name: Text, work: Work?, now: Duration) {
+  proved require @roster.is_up_to_date(now)
+
   claim @screen == old @screen
   claim every each: Text {
     @roster.work_of(each) == if each == name { work } else { (old @roster).work_of(each) }
@@ -170,11 +175,6 @@ pub fn Switcher.declare(edit self, name: Text, work: Work?, now: Duration) {
   }
 
   @roster.apply(name, :declared(work), :work_changed, now)
-}
-
-spec fn is_overdue(state: State, now: Duration) -> Bool {
-  (state is :saving(save) and save.deadline < now)
-    or (state is :background(turn) and turn.ends < now)
 }
 
 // Saves, turns and rests end when their time is up and no sooner, and a turn is one allowance long.
@@ -197,7 +197,7 @@ pub fn Switcher.tick(edit self, now: Duration) {
   claim every name: Text { follows_the_clock(old @roster, @roster, name, now) }
 
   // No app that's off the screen is left running past its time.
-  claim every name: Text { not is_overdue(@roster.state_of(name), now) }
+  claim @roster.is_up_to_date(now)
 
   names = @roster.apps.keys()
   for at, name in names {
@@ -220,6 +220,8 @@ pub fn Switcher.tick(edit self, now: Duration) {
 
 // If an overlay exits, the app under it gets the focus back.
 pub fn Switcher.note_exit(edit self, name: Text, ending: Ending, now: Duration) {
+  proved require @roster.is_up_to_date(now)
+
   claim @roster.state_of(name) is :closed
   claim every each: Text {
     @roster.work_of(each) == if each == name { none } else { (old @roster).work_of(each) }
@@ -261,6 +263,8 @@ spec fn keeps_the_terms(was: Roster, apps: Roster) -> Bool {
 // Gives each app its role on the screen, and sends the rest away. The app that gets the focus goes
 // last, when nobody else has it.
 fn arrange(edit apps: Roster, screen: Screen, cause: Cause, now: Duration) {
+  proved require apps.is_up_to_date(now)
+
   claim every name: Text { follows_the_screen(old apps, apps, name, screen, now) }
   claim keeps_the_terms(old apps, apps)
 
@@ -272,6 +276,7 @@ fn arrange(edit apps: Roster, screen: Screen, cause: Cause, now: Duration) {
         or names[at..].has(other)
     }
 
+    invariant apps.is_up_to_date(now)
     invariant keeps_the_terms(old apps, apps)
     invariant every other: Text {
       if screen.role_of(other) is not none or names[at..].has(other) {
