@@ -23,7 +23,8 @@
 6. Every transition is in the timeline, including those that I cut short by switching again.
 
 ## Other rules
-- An answer counts from when the daemon reads it. One that's read exactly at the deadline is late.
+- A report or an exit counts from when the daemon reads it, after any timer that's due by then. An
+  answer that's read exactly at the deadline is late.
 - An app that missed its save still earns turns.
 - Each app earns its turns by itself, so several may be in the background at once.
 - An app's first turn comes a whole rest after it's frozen, so music pauses when it leaves the screen.

@@ -140,11 +140,15 @@ fn Daemon.wait(edit self) {
 fn Daemon.handle_reports(edit self) {
   // However much the apps have to say, their time is checked.
   claim Switcher.tick called
+  claim @is_caught_up()
 
   // The clock is read second, so that an answer never counts from before it was read.
   reports = @processes.take_reports()
   now = @now()
+  @switcher.tick(now)
   for (name, report) in reports {
+    invariant @switcher.roster.is_up_to_date(now)
+
     match report {
       :saved(ticket) => @switcher.acknowledge(name, ticket, now)
       :work(work) => @switcher.declare(name, work, now)
@@ -152,7 +156,6 @@ fn Daemon.handle_reports(edit self) {
     }
   }
 
-  @switcher.tick(now)
   @carry_out()
 }
 
