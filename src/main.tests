@@ -337,3 +337,13 @@ test "a departing app is told to save, and heard, in the middle of a burst of co
     }
   })
 }
+
+test "an app that crashes in its last save is logged" {
+  with_daemon(daemon => {
+    Exec.register("apps/fragile", Script { steps: [:read_until("save 1 ")], code: 1 })
+    play(["launch fragile"])
+    daemon.signal(:term)
+    expect daemon.wait_for_exit(1s) == 0
+    expect daemon.stderr() == "\"fragile\" was closed without having saved\n"
+  })
+}
