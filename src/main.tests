@@ -347,3 +347,30 @@ test "an app that crashes in its last save is logged" {
     expect daemon.stderr() == "\"fragile\" was closed without having saved\n"
   })
 }
+
+test "the log at shutdown names just the apps that didn't save, however and whenever they end" {
+  // These are counted from when it's told to save.
+  answer_time = each(100ms, 3s)
+  lifetime = each(0s, 1.5s, 2.5s, 1h)
+  has_left = each(false, true)
+  with_daemon(daemon => {
+    var steps: List<ScriptStep> = [:read_until("save 1 ")]
+    if answer_time < lifetime {
+      steps += [:sleep(answer_time), :stdout("saved 1\n"), :sleep(lifetime - answer_time)]
+    } else {
+      steps.push(:sleep(lifetime))
+    }
+
+    Exec.register("apps/subject", Script { steps })
+    play(["launch subject", if has_left { "launch slow" } else { "overlay slow" }])
+    wait(1s)
+    daemon.signal(:term)
+    expect daemon.wait_for_exit(3s) == 0
+
+    was_gone = has_left and lifetime < 1s
+    has_saved = answer_time < min(lifetime, 2s)
+    names: List<Text> = if was_gone or has_saved { ["slow"] } else { ["slow", "subject"] }
+    expect daemon.stderr().lines().sorted().join("\n")
+      == names.map(name => "\"{name}\" was closed without having saved").join("\n")
+  })
+}
