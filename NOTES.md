@@ -43,5 +43,5 @@
 - Only the daemon's own user may send commands. A command has at most 4 KB, 64 clients are served at
   a time, and one that's idle for 30 s is dropped.
 - At SIGTERM, SIGINT or SIGHUP the daemon goes home, refuses further switches and waits for the
-  saves. Then it kills every app, and logs those that were unsaved. If the daemon is killed, its
-  apps are killed too.
+  saves. Then it kills every app, and logs those that were unsaved, including any that exited during
+  the wait. If the daemon is killed, its apps are killed too.

@@ -56,6 +56,16 @@ pub fn State.role(self) -> Role? {
 
 pub fn State.has_focus(self) -> Bool { self is :shown(role) and role.has_focus }
 
+// It has left the screen, and its save is either unfinished or missed.
+pub fn State.is_unsaved(self) -> Bool {
+  match self {
+    :saving(_) => true
+    :frozen(rest) => rest.outcome is :unsaved
+    :background(turn) => turn.outcome is :unsaved
+    :closed | :shown(_) => false
+  }
+}
+
 pub spec fn is_recorded_as(state: State, outcome: Outcome) -> Bool {
   match state {
     :frozen(rest) => rest.outcome == outcome

@@ -1,7 +1,7 @@
 // The event loop, which joins the rules to the socket, the processes and the clock.
 import sockets
 import tasks
-import ./app { Policy, Rest, Turn }
+import ./app { Policy }
 import ./clients { Clients }
 import ./processes { CannotStart, Processes, Report }
 import ./requests { Refused, Request }
@@ -17,6 +17,7 @@ type Daemon {
   processes: Processes,
   clients: Clients,
   is_stopping: Bool = false,
+  lost: List<Text> = [],  // the apps that have ended unsaved since it began to stop
 }
   // Every time is counted from the same start.
   claim every method { @started == old @started }
@@ -109,11 +110,10 @@ fn Daemon.is_done(self) -> Bool {
 fn Daemon.close_apps(edit self) {
   @processes.kill_all()
   for name, each in @switcher.roster.apps {
-    if each.state is :frozen(Rest { outcome: :unsaved, .. })
-        | :background(Turn { outcome: :unsaved, .. }) {
-      Log.line("{name} was closed without having saved")
-    }
+    if each.state.is_unsaved() { @lost.push(name) }
   }
+
+  for name in @lost { Log.line("{name} was closed without having saved") }
 }
 
 fn Daemon.now(self) -> Duration {
@@ -257,6 +257,9 @@ fn Daemon.carry_out(edit self) {
 
     @processes.carry_out(transition)
     @timeline.add(transition)
+    if @is_stopping and transition.to is :closed and transition.from.is_unsaved() {
+      @lost.push(transition.name)
+    }
   }
 }
 
