@@ -1,4 +1,5 @@
 // The event loop, which joins the rules to the socket, the processes and the clock.
+import children
 import sockets
 import tasks
 import ./app { Policy }
@@ -81,6 +82,18 @@ pub fn serve(socket: Path, apps_folder: Path, policy: Policy, signals: sockets.S
   claim never uses Switcher.take_transitions except [Daemon.carry_out]
   claim never uses Processes.carry_out except [Daemon.carry_out]
   claim never uses Processes.signal_group except [Processes.carry_out]
+
+  // Nothing else signals an app, but for the library as it cleans up after one.
+  claim never uses Exec.signal except [
+    Processes.signal_group,
+    children.Children.add,
+    children.Children.wait,
+    children.Children.stop_all,
+  ]
+
+  // The apps' records and the timeline are never started over.
+  claim never uses Switcher.new except [Daemon.new]
+  claim never uses Timeline.new except [Daemon.new]
 
   var daemon = Daemon.new(socket, apps_folder, policy)
   while not daemon.is_done() {

@@ -4,6 +4,8 @@ import ./roster { Cause, Ending, Move, Transition }
 
 // Keeps the latest lines, so that a daemon that's left running doesn't fill the memory.
 pub type Timeline { capacity: Size, lines: Deque<Text> = Deque.of([]), dropped: Int = 0 }
+  // A line only goes to make room for another.
+  claim every method { @lines.size >= old @lines.size }
 
 pub fn Timeline.new(capacity: Size = 100_000) -> Timeline { Timeline { capacity } }
 
