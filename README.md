@@ -98,6 +98,7 @@ These are proved of the daemon around them:
 - The rules run with the times that were read from the command line.
 - They're only given answers that were read from that app, and the clock's latest reading, taken
   after the answers were read and any app was started.
+- The only moves that it makes are those read from a client, and going home after a signal to stop.
 - A save or a turn that's past its time is ended by the clock, before any move, report or exit.
 - Between any two commands, the daemon polls the apps' pipes and checks their times.
 - Before the daemon sleeps, each record has been carried out and added to the timeline, once and in

@@ -68,6 +68,14 @@ pub fn serve(socket: Path, apps_folder: Path, policy: Policy, signals: sockets.S
   claim before Switcher.tick(_, now) { is_the_time(now) }
   claim before Switcher.play(_, _, now) { is_the_time(now) }
 
+  // The screen only moves as the latest command says, or to go home after a signal to stop.
+  claim before Switcher.play(_, move, _) {
+    (last Clients.next_request returned found
+        and found is some((_, request))
+        and request == :play(move))
+      or (move is :home and sockets.SignalQueue.next returned some(_))
+  }
+
   // However many commands are waiting, the apps are attended to between any two.
   claim before Daemon.respond(_, _) {
     after Daemon.respond returned _ { has_tended_apps() }
