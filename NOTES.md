@@ -10,6 +10,8 @@
   the group, so here it isn't. That can happen by accident: a helper under plain `timeout` keeps
   running while its app is shown as `frozen/saved`. Holding it would take another design, such
   as a cgroup for each app.
+- **Should the player be able to cut a slow launch short?** Here commands are carried out one at a
+  time, so `home` and `input` wait while an app loads. Otherwise a later move would cancel the load.
 
 ## Rules that must always hold
 1. Two apps never hold the input focus at once, not even in the middle of a switch.
@@ -34,7 +36,9 @@
 - The app in front can't be opened as its own overlay. Launching the overlay's app brings it to the front.
 - If an overlay exits, the app under it gets the focus. If that app exits, the overlay stays open.
 - When an app's main process exits, everything that it started is killed, even outside its group.
-- An app that can't be signaled is closed.
+- An app that can't be signaled is closed. So is one that reads the daemon's terminal or changes its
+  modes. The timeline only says that it "ended".
+- The apps folder isn't looked at until a launch, so the daemon starts even if it's missing.
 - An app's name has only ASCII letters, digits, `-`, `_` and `.`, and doesn't begin with a dot.
 - An app with over 64 KB of unread notices, beyond what its pipe holds, is refused input. Of the
   notices that don't fit, it only gets the latest.
@@ -45,3 +49,4 @@
 - At SIGTERM, SIGINT or SIGHUP the daemon goes home, refuses further switches and waits for the
   saves. Then it kills every app, and logs those that were unsaved, including any that exited during
   the wait. If the daemon is killed, its apps are killed too.
+- The daemon doesn't wait to send replies as it exits, so a last command may get no answer.
