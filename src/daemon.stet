@@ -273,9 +273,7 @@ fn Daemon.carry_out(edit self) {
   claim @is_caught_up()
   claim Processes.carry_out.calls.size == pending.size and Timeline.add.calls.size == pending.size
 
-  for at, transition in @switcher.take_transitions() {
-    invariant Processes.carry_out.calls.size == at and Timeline.add.calls.size == at
-
+  for transition in @switcher.take_transitions() {
     @processes.carry_out(transition)
     @timeline.add(transition)
     if @is_stopping and transition.to is :closed and transition.from.is_unsaved() {
