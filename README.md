@@ -121,7 +121,8 @@ That the command line's times are at least 1ms is checked at run time.
 
 It isn't a sandbox. A process that leaves its app's group, or is sent SIGCONT by anything but the
 daemon, isn't held frozen. A turn or a save can overrun by as long as the daemon takes to wake, or
-to put one reply together.
+to put one reply together. Giving up on an app that hasn't loaded in 30s can also hold it up for a
+few seconds.
 
 ## The code
 The rules are in src/app.stet (one app), src/roster.stet (all of them) and src/switcher.stet (the

@@ -244,7 +244,7 @@ fn Daemon.tend_apps(edit self) {
 }
 
 fn Daemon.switch(edit self, move: Move) {
-  // A deadline may have passed while an app was starting, or other commands were being served.
+  // A deadline may have passed since the time was last checked.
   now = @now()
   @switcher.tick(now)
   @carry_out()
