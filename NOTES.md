@@ -1,17 +1,9 @@
 # Notes
 
 ## Open questions
-- **Does background work spoil a save?** The spec doesn't say. Here "saved" is about the save that
-  an app was asked for as it left the screen. A later turn neither undoes that save nor makes up
-  for a missed one, so an app has to keep its own background progress.
-- **Does an app save when an overlay opens over it?** Here it doesn't. It loses the focus, but it's
-  still on the screen and keeps running.
-- **Should a helper that has left its app's process group be frozen too?** The spec says to freeze
-  the group, so here it isn't. That can happen by accident: a helper under plain `timeout` keeps
-  running while its app is shown as `frozen/saved`. Holding it would take another design, such
-  as a cgroup for each app.
-- **Should the player be able to cut a slow launch short?** Here commands are carried out one at a
-  time, so `home` and `input` wait while an app loads. Otherwise a later move would cancel the load.
+- **What if an ended app's process can't be killed,** as when it's stuck in a disk call or has become
+  another user? Here a launch that needs its room or its name waits for about 10 s, and then takes it
+  for gone. That's the one exception to rule 8. Otherwise it would hold its room indefinitely.
 
 ## Rules that must always hold
 1. Two apps never hold the input focus at once, not even in the middle of a switch.
@@ -23,8 +15,18 @@
 5. An app that has left the screen can't keep its process group running by ignoring the daemon. This
    doesn't hold a process that has left that group, or one that something else sends SIGCONT.
 6. Every transition is in the timeline, including those that I cut short by switching again.
+7. Neither `close` nor making room ever costs me progress: each only ends an app that's off the
+   screen and made its latest save in time.
+8. With `--max-apps N`, no more than N apps ever have processes, even in the middle of a switch.
+9. A close or a wait that was called off or given up never takes effect later.
 
 ## Other rules
+- "Saved" is about the save that an app was asked for as it left the screen. A later turn neither
+  undoes that save nor makes up for a missed one, so an app has to keep its own background progress.
+- An app doesn't save when an overlay opens over it. It loses the focus, but it's still on the screen
+  and keeps running.
+- A helper that has left its app's process group isn't frozen, even while the app is `frozen/saved`.
+- Commands are carried out one at a time, so no later move can cut a slow launch short.
 - A report or an exit counts from when the daemon reads it, after any timer that's due by then. An
   answer that's read exactly at the deadline is late.
 - An app that missed its save still earns turns.
@@ -33,6 +35,16 @@
 - Reporting another kind of work, or none, ends the current turn.
 - While an app loads, the screen stays as it was, and saves and turns keep their times. Other
   commands, and a signal to stop, wait until it has loaded or been given up on, after about 30 s.
+- An app that's ended is `closed` at once. A launch that needs its room or its name waits until its
+  processes are gone, which counts as part of loading.
+- Once a waiting app has room it's loading, so it's too late to call the wait off.
+- Launching an app that's already waiting calls that wait off, and begins another.
+- `dismiss` is accepted for a waiting overlay, though none is open. For a waiting launch it's refused.
+- When a wait ends without its app starting, the apps that left the screen for it don't come back.
+- A second `close` of an app that's still saving changes nothing. A kill or an exit during that save
+  calls the close off. A signal to stop doesn't.
+- An app "has background work" if its last report asked for turns, whether or not it's having one.
+- An app's saves go on being numbered from where its last process left off.
 - The app in front can't be opened as its own overlay. Launching the overlay's app brings it to the front.
 - If an overlay exits, the app under it gets the focus. If that app exits, the overlay stays open.
 - When an app's main process exits, everything that it started is killed, even outside its group.
