@@ -38,6 +38,7 @@ The timeline has the seconds since the daemon started, the app, the transition a
 | `overlay APP` | Opens an app over the screen, in place of any other overlay |
 | `dismiss` | Sends the overlay away |
 | `home` | Sends everything on the screen away |
+| `kill APP` | Ends an app at once, with everything that it started, whether or not it has saved |
 | `input BUTTON` | Sends a word to the app that has the focus |
 | `status`, `timeline` | Show each app's state and process ID, or the transitions |
 

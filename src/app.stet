@@ -48,7 +48,7 @@ pub type Event =
   | acknowledged(Ticket)  // It says that it has saved.
   | declared(Work?)       // It says what work it has for the background.
   | tick                  // Time has passed.
-  | exited
+  | exited                // It has exited, or the daemon is ending it.
 
 pub fn State.role(self) -> Role? {
   if self is :shown(role) { role } else { none }
@@ -64,6 +64,13 @@ pub fn State.is_unsaved(self) -> Bool {
     :background(turn) => turn.outcome is :unsaved
     :closed | :shown(_) => false
   }
+}
+
+// It can be ended without costing the player any progress.
+pub fn State.is_safe(self) -> Bool {
+  claim result == is_recorded_as(self, :saved)
+
+  self is :frozen(Rest { outcome: :saved, .. }) | :background(Turn { outcome: :saved, .. })
 }
 
 pub spec fn is_recorded_as(state: State, outcome: Outcome) -> Bool {

@@ -45,6 +45,10 @@ spec fn was_reported(name: Text, report: Report) -> Bool {
   last Processes.take_reports returned reports and reports.has((name, report))
 }
 
+spec fn was_requested(request: Request) -> Bool {
+  last Clients.next_request returned found and found is some((_, latest)) and latest == request
+}
+
 // The apps have been sent their notices and listened to, and their times have been checked.
 spec fn has_tended_apps() -> Bool { Processes.wait called and Daemon.handle_reports called }
 
@@ -70,11 +74,10 @@ pub fn serve(socket: Path, apps_folder: Path, policy: Policy, signals: sockets.S
 
   // The screen only moves as the latest command says, or to go home after a signal to stop.
   claim before Switcher.play(_, move, _) {
-    (last Clients.next_request returned found
-        and found is some((_, request))
-        and request == :play(move))
-      or (move is :home and sockets.SignalQueue.next returned some(_))
+    was_requested(:play(move)) or (move is :home and sockets.SignalQueue.next returned some(_))
   }
+
+  claim before Switcher.kill(_, name, now) { was_requested(:kill(name)) and is_the_time(now) }
 
   // However many commands are waiting, the apps are attended to between any two.
   claim before Daemon.respond(_, _) {
@@ -90,10 +93,12 @@ pub fn serve(socket: Path, apps_folder: Path, policy: Policy, signals: sockets.S
   claim never uses Switcher.take_transitions except [Daemon.carry_out]
   claim never uses Processes.carry_out except [Daemon.carry_out]
   claim never uses Processes.signal_group except [Processes.carry_out]
+  claim never uses Processes.kill except [Processes.carry_out]
 
   // Nothing else signals an app, but for the library as it cleans up after one.
   claim never uses Exec.signal except [
     Processes.signal_group,
+    Processes.kill,
     children.Children.add,
     children.Children.wait,
     children.Children.stop_all,
@@ -188,7 +193,7 @@ fn Daemon.handle_request(edit self) {
   lines = @respond(request) catch e {
     @clients.refuse(client, match e {
       Refused(refused) => refused.reason
-      Refusal(refusal) => refusal.message
+      Refusal(refusal) => refusal.message()
       CannotStart(failure) => "can't start the app: {failure.reason}"
     })
 
@@ -200,22 +205,30 @@ fn Daemon.handle_request(edit self) {
 
 fn Daemon.respond(edit self, request: Request) -> Text {
   match request {
-    :play(move) => {
-      @play(move)
-      ""
-    }
-    :input(button) => {
-      @send_input(button)
-      ""
-    }
-    :status => @status()
-    :timeline => @timeline.text()
+    :play(move) => @play(move)
+    :kill(name) => @kill(name)
+    :input(button) => @send_input(button)
+    :status => return @status()
+    :timeline => return @timeline.text()
   }
+
+  ""
+}
+
+fn Daemon.refuse_if_stopping(self) {
+  if @is_stopping { fail Refused { reason: "the daemon is stopping" } }
+}
+
+fn Daemon.kill(edit self, name: Text) {
+  @refuse_if_stopping()
+  now = @check_time()
+  @switcher.kill(name, now)
+  @carry_out()
 }
 
 // The process starts first, so that nothing changes if it can't.
 fn Daemon.play(edit self, move: Move) {
-  if @is_stopping { fail Refused { reason: "the daemon is stopping" } }
+  @refuse_if_stopping()
   if move is :launch(name) | :overlay(name) and @switcher.roster.state_of(name) is :closed {
     @start(name)
   }
@@ -229,6 +242,11 @@ fn Daemon.start(edit self, name: Text) {
   claim after Processes.wait returned _ { Daemon.handle_reports called }
   claim @is_caught_up()
 
+  while not @processes.can_add(name) {
+    @wait_for_apps()
+    @handle_reports()
+  }
+
   folder = copy @apps_folder
   (_, started) = tasks.race(() => @tend_apps(), () => processes.load(folder, name))
   @handle_reports()
@@ -239,16 +257,26 @@ fn Daemon.start(edit self, name: Text) {
 fn Daemon.tend_apps(edit self) {
   while not tasks.is_canceled() {
     @handle_reports()
-    tasks.limit_waits(@time_to_sleep(), () => @processes.wait())
+    @wait_for_apps()
   }
 }
 
-fn Daemon.switch(edit self, move: Move) {
-  // A deadline may have passed since the time was last checked.
+fn Daemon.wait_for_apps(edit self) {
+  proved require @is_caught_up()
+
+  tasks.limit_waits(@time_to_sleep(), () => @processes.wait())
+}
+
+// Returns the time for a command. A deadline may have passed since the time was last checked.
+fn Daemon.check_time(edit self) -> Duration {
   now = @now()
   @switcher.tick(now)
   @carry_out()
+  now
+}
 
+fn Daemon.switch(edit self, move: Move) {
+  now = @check_time()
   @switcher.play(move, now)
   @carry_out()
 }
@@ -285,6 +313,7 @@ fn Daemon.carry_out(edit self) {
 fn Daemon.status(self) -> Text {
   var text = "focus: {@switcher.focus() else "(home screen)"}\n"
   for name, each in @switcher.roster.apps {
+    if each.state is :closed { continue }
     pid = @processes.pid(name) else continue
     work = if each.work is some(kind) { "  {kind.name}" } else { "" }
     text.add("{name.pad_end(10)}  {timeline.label(each.state).pad_end(18)}  pid {pid}{work}\n")

@@ -24,6 +24,7 @@ type Action =
   | overlay(app: Text)   // open an app over whatever is on the screen
   | dismiss              // close the overlay
   | home                 // go to the home screen
+  | kill(app: Text)      // end an app at once, whether or not it has saved
   | input(button: Text)  // send a button press to the app that has the focus
   | status               // show each app's state
   | timeline             // show each transition so far
@@ -96,6 +97,7 @@ fn main() -> u8 {
     :overlay(name) => send(socket, "overlay {name}")
     :dismiss => send(socket, "dismiss")
     :home => send(socket, "home")
+    :kill(name) => send(socket, "kill {name}")
     :input(button) => send(socket, "input {button}")
     :status => send(socket, "status")
     :timeline => send(socket, "timeline")

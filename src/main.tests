@@ -25,6 +25,7 @@ fn with_daemon(options: Str = "", scene: fn(HostProcess)) {
     Exec.register("apps/game", saver([500ms, 500ms]))
     Exec.register("apps/menu", saver([10ms]))
     Exec.register("apps/slow", saver([3s]))
+    Exec.register("apps/hung", saver([]))
     Exec.register("apps/crash", Script { steps: [:sleep(1s)], code: 3 })
     daemon = start_command("serve --apps apps {options}")
     wait(10ms)
@@ -114,6 +115,7 @@ test "a command that's refused changes nothing" {
       "launch absent\n",
       "overlay game\n",
       "dismiss\n",
+      "kill menu\n",
       "dance\n",
       "home",
       "x".repeat(5000),
@@ -208,7 +210,10 @@ test "at a signal, the apps on the screen get their time to save" {
     play(["launch game", "overlay slow"])
     daemon.signal(signal)
     wait(1s)
-    expect exchange("launch game\n") == "error: the daemon is stopping\n"
+    for command in ["launch game", "kill slow"] {
+      expect exchange("{command}\n") == "error: the daemon is stopping\n"
+    }
+
     expect story().ends_with("game saving -> frozen/saved answered save 1 in time")
     expect daemon.wait_for_exit(1.1s) == 0
     expect daemon.stderr() == "\"slow\" was closed without having saved\n"
@@ -372,5 +377,47 @@ test "the log at shutdown names just the apps that didn't save, however and when
     names: List<Text> = if was_gone or has_saved { ["slow"] } else { ["slow", "subject"] }
     expect daemon.stderr().lines().sorted().join("\n")
       == names.map(name => "\"{name}\" was closed without having saved").join("\n")
+  })
+}
+
+// The status on one line, without its process IDs or its work.
+fn summary() -> Text {
+  lines = copy exchange("status\n").trim_suffix("ok\n")
+  lines.lines().map(line => line.cut_text("pid").0.words().list().join(" ")).join(", ")
+}
+
+fn refusal(reason: Str) -> CommandResult {
+  CommandResult { exit_code: 1, stderr: "switcher: {reason}\n" }
+}
+
+test "a kill ends an app in any state, and the timeline says if it wasn't safe" {
+  (name, delay, line) = each(
+    ("game", 1s, "game frozen/saved -> closed kill game"),
+    ("game", 0s, "game saving -> closed kill game when it wasn't safe, which cut save 1 short"),
+    ("hung", 3s, "hung frozen/unsaved -> closed kill hung when it wasn't safe"),
+  )
+
+  with_daemon(_ => {
+    play(["launch {name}", "home"])
+    wait(delay)
+    expect run_command("kill {name}") == CommandResult {}
+    expect summary() == "focus: (home screen)"
+    wait(5s)
+    expect story().ends_with(line)
+    expect run_command("kill {name}") == refusal("{name} isn't running")
+  })
+}
+
+test "killing an overlay gives the focus back, and its exit doesn't close the next process" {
+  with_daemon(_ => {
+    play(["launch game", "overlay menu", "kill menu"])
+    expect story().ends_with("""
+      menu overlay -> closed kill menu when it wasn't safe
+      game covered -> foreground kill menu
+      """)
+
+    play(["overlay menu", "kill menu", "overlay menu"])
+    wait(5s)
+    expect summary() == "focus: menu, game covered, menu overlay" and Exec.calls.size == 4
   })
 }

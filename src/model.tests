@@ -16,6 +16,7 @@ type Step =
   | answer(Who, is_stale: Bool)
   | declare(Who, Work?)
   | crash(Who)
+  | kill(Who)
   | pass(Few)
 
 const beat = 500ms
@@ -42,6 +43,8 @@ fn ModelApp.depart(edit self) {
 }
 
 fn ModelApp.freeze(edit self) { @enter("frozen/{@record}", 6) }
+
+fn ModelApp.end(edit self) { self = ModelApp { saves: @saves } }
 
 fn ModelApp.act_on_countdown(edit self) {
   if @beats_left > 0 { return }
@@ -88,7 +91,11 @@ fn model_step(edit apps: [ModelApp], step: Step) -> Bool {
       if each.label.starts_with("background") and each.work != work { each.freeze() }
       each.work = work
     }
-    :crash(who) => apps[Int(who)] = ModelApp { saves: apps[Int(who)].saves }
+    :crash(who) => apps[Int(who)].end()
+    :kill(who) => {
+      if apps[Int(who)].label == "closed" { return false }
+      apps[Int(who)].end()
+    }
     :pass(beats) => for _ in 0..beats {
       for edit each in apps {
         each.beats_left -= 1
@@ -118,6 +125,7 @@ fn real_step(edit real: Switcher, edit now: Duration, step: Step, model: [ModelA
     }
     :declare(who, work) => real.declare(who.name, work, now)
     :crash(who) => real.note_exit(who.name, :code(1), now)
+    :kill(who) => real.kill(who.name, now)
     :pass(beats) => {
       end = now + beat * beats
       while real.next_due() is some(due) and due <= end { real.tick(due) }

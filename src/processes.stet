@@ -21,6 +21,8 @@ type Link {
   lines: streams.LineReader = streams.LineReader.new(max_report_bytes),
   // A notice that didn't fit in the queue. Each replaces the last, so only the latest is kept.
   unsent: Text? = none,
+  // The rules have closed the app, so nothing more is reported of this process, not even its exit.
+  is_ended: Bool = false,
 }
 
 pub type Processes {
@@ -44,6 +46,9 @@ pub fn load(folder: Path, name: Str) -> exec.StartResult {
   program: Path = "{folder}/{name}"
   exec.start(exec.any_program(exec.path_argument(program)), options)
 }
+
+// An app that has been ended keeps its name until all its processes are gone.
+pub fn Processes.can_add(self, name: Text) -> Bool { not @links.has(name) }
 
 pub fn Processes.add(edit self, name: Text, take started: exec.StartResult) {
   require not @links.has(name)
@@ -77,7 +82,13 @@ pub fn Processes.carry_out(edit self, transition: Transition) {
     Processes.signal_group(name: transition.name, signal: :cont) called
   }
 
+  // An app is killed just when it's recorded as closed.
+  spec closes = transition.to is :closed and transition.from is not :closed
+  claim before Processes.kill(_, name) { closes and name == transition.name }
+  claim if closes { Processes.kill called }
+
   if transition.to == transition.from { return }
+  if transition.to is :closed { @kill(transition.name) }
   if signal_for(transition) is some(signal) { @signal_group(transition.name, signal) }
   if notice_for(transition) is some(notice) { @notify(transition.name, notice) }
 }
@@ -120,6 +131,12 @@ fn Processes.signal_group(edit self, name: Text, signal: unix.SignalKind) {
   }
 }
 
+fn Processes.kill(edit self, name: Text) {
+  edit link = @links.get(name) else return  // It has exited by itself.
+  link.is_ended = true
+  @running.stop(name)
+}
+
 fn Processes.notify(edit self, name: Text, notice: Text) {
   // Exits are reported in batches, so one app's exit can give the focus to another that has gone.
   edit link = @links.get(name) else return
@@ -140,13 +157,14 @@ pub fn Processes.take_reports(edit self) -> List<(Text, Report)> {
     match take event {
       :output(name, bytes) => {
         edit link = @links.get(name) else panic("each child has a link")
+        if link.is_ended { continue }
         for report in link.read(bytes) { reports.push((name, report)) }
       }
       :writable(name) => if @links[name].unsent.take() is some(notice) { @notify(name, notice) }
       :error(_, _) => panic("an app's errors aren't piped")
       :exited(name, result) => {
-        _ = @links.swap_remove(name)
-        reports.push((name, :exited(ending_of(result.status))))
+        link = @links.swap_remove(name) else panic("each child has a link")
+        if not link.is_ended { reports.push((name, :exited(ending_of(result.status)))) }
       }
     }
   }

@@ -103,3 +103,10 @@ test "a transition for an app that has just exited is harmless" {
   processes.follow([:shown(:covered), :shown(:foreground), :closed])
   expect Exec.signals == [:kill]  // That came at its exit, for whatever was left of its group.
 }
+
+test "nothing more is heard from an app that's been ended, and its name is free once it's gone" {
+  var processes = with_game([:stdout("work music\nsaved 7\n"), :read_to_end])
+  processes.follow([saving, :closed])
+  expect not processes.can_add("game")
+  expect processes.reports_within(1s).is_empty() and processes.can_add("game")
+}

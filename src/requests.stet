@@ -2,12 +2,15 @@
 // of which is "ok" or begins with "error: ".
 import ./roster { Move }
 
-pub type Request = play(Move) | input(Text) | status | timeline
+pub type Request = play(Move) | kill(Text) | input(Text) | status | timeline
 
 pub data Refused { reason: Text }
 
 pub const success = "ok"
 pub const error_prefix = "error: "
+
+const commands =
+  "launch APP, overlay APP, dismiss, home, kill APP, input BUTTON, status or timeline"
 
 const name_bytes = ascii_set_where(c => c is 'a'..='z' | 'A'..='Z' | '0'..='9' | '-' | '_' | '.')
 
@@ -18,12 +21,11 @@ pub fn parse(line: [u8]) -> Request {
     ["overlay", name] => :play(:overlay(checked_name(name)))
     ["dismiss"] => :play(:dismiss)
     ["home"] => :play(:home)
+    ["kill", name] => :kill(checked_name(name))
     ["input", button] => :input(button)
     ["status"] => :status
     ["timeline"] => :timeline
-    else => fail Refused {
-      reason: "expected launch APP, overlay APP, dismiss, home, input BUTTON, status or timeline",
-    }
+    else => fail Refused { reason: "expected {commands}" }
   }
 }
 

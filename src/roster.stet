@@ -2,12 +2,18 @@
 // focus holds in the middle of a switch too.
 import ./app { App, Event, Policy, State, Ticket, Work, is_overdue }
 
-// What the player can do.
+// How the player can change the screen.
 pub type Move = launch(Text) | overlay(Text) | dismiss | home
 
 pub type Ending = code(Int) | signal(Int) | unknown
 
-pub type Cause = player(Move) | acknowledged(Ticket) | work_changed | timer | exit_of(Text, Ending)
+pub type Cause =
+  | player(Move)
+  | acknowledged(Ticket)
+  | work_changed
+  | timer
+  | exit_of(Text, Ending)
+  | kill_of(Text)
 
 // A late answer is recorded too, as a transition whose `from` and `to` are the same.
 pub data Transition { at: Duration, name: Text, from: State, to: State, cause: Cause }

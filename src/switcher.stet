@@ -11,9 +11,14 @@ pub fn Screen.role_of(self, name: Str) -> Role? {
   if @overlay is none { :foreground } else { :covered }
 }
 
-pub table Refusal  | message: Str {
-  already_in_front | "the app in front can't be its own overlay"
-  no_overlay       | "no overlay is open"
+pub type Refusal = already_in_front | no_overlay | not_running(Text)
+
+pub fn Refusal.message(self) -> Text {
+  match self {
+    :already_in_front => "the app in front can't be its own overlay"
+    :no_overlay => "no overlay is open"
+    :not_running(name) => "{name} isn't running"
+  }
 }
 
 pub fn Screen.after(self, move: Move) -> Screen {
@@ -73,7 +78,7 @@ pub type Switcher { pub readonly screen: Screen = Screen {}, pub readonly roster
     (old @roster.transitions).is_prefix_of(@roster.transitions)
   }
   // An app's work is what it last reported.
-  claim every method except [declare, note_exit] {
+  claim every method except [declare, note_exit, kill, end] {
     every name: Text { @roster.work_of(name) == (old @roster).work_of(name) }
   }
 
@@ -218,26 +223,47 @@ pub fn Switcher.tick(edit self, now: Duration) {
   }
 }
 
-// If an overlay exits, the app under it gets the focus back.
+// The app is closed, and its work is forgotten. No other app leaves the screen, or has its work,
+// its save, its turn or its rest disturbed.
+spec fn ends_alone(was: Roster, apps: Roster, name: Str) -> Bool {
+  apps.state_of(name) is :closed and apps.work_of(name) is none and every other: Text {
+    before = was.state_of(other)
+    state = apps.state_of(other)
+    is_undisturbed = state == before or (before is :shown(_) and state is :shown(_))
+    other == name or (is_undisturbed and apps.work_of(other) == was.work_of(other))
+  }
+}
+
 pub fn Switcher.note_exit(edit self, name: Text, ending: Ending, now: Duration) {
   proved require @roster.is_up_to_date(now)
 
-  claim @roster.state_of(name) is :closed
-  claim every each: Text {
-    @roster.work_of(each) == if each == name { none } else { (old @roster).work_of(each) }
+  claim ends_alone(old @roster, @roster, name)
+
+  @end(name, :exit_of(name, ending), now)
+}
+
+pub fn Switcher.kill(edit self, name: Text, now: Duration) {
+  proved require @roster.is_up_to_date(now)
+
+  claim if (old @roster).state_of(name) is :closed {
+    fails and identical(self, old self)
+  } else {
+    succeeds and ends_alone(old @roster, @roster, name)
   }
 
-  // No other app leaves the screen, or has its save, its turn or its rest disturbed.
-  claim every other: Text {
-    was = (old @roster).state_of(other)
-    other == name
-      or @roster.state_of(other) == was
-      or (was is :shown(_) and @roster.state_of(other) is :shown(_))
-  }
+  if @roster.state_of(name) is :closed { fail Refusal.not_running(name) }
+  @end(name, :kill_of(name), now)
+}
+
+// If an overlay ends, the app under it gets the focus back.
+fn Switcher.end(edit self, name: Text, cause: Cause, now: Duration) {
+  proved require @roster.is_up_to_date(now)
+
+  claim ends_alone(old @roster, @roster, name)
 
   @screen = @screen.without(name)
-  @roster.apply(name, :exited, :exit_of(name, ending), now)
-  arrange(edit @roster, @screen, :exit_of(name, ending), now)
+  @roster.apply(name, :exited, cause, now)
+  arrange(edit @roster, @screen, cause, now)
 }
 
 // When `tick` next has something to do.

@@ -61,6 +61,8 @@ fn reason_for(transition: Transition) -> Text {
   var reason = match cause {
     :player(move) => move_text(move)
     :exit_of(name, ending) => "{name} {ending_text(ending)}"
+    :kill_of(name) if to is :closed and not from.is_safe() => "kill {name} when it wasn't safe"
+    :kill_of(name) => "kill {name}"
     :acknowledged(ticket) if from == to => return "ignored a late answer to save {ticket}"
     :acknowledged(ticket) => return "answered save {ticket} in time"
     :work_changed => "its work ended"

@@ -252,6 +252,39 @@ def test_an_app_that_is_killed_while_frozen_is_closed():
         assert status() == {} and kernel_states(pid) == ""
 
 
+def install_with_outsider(name):
+    """Installs an app with a helper that ignores SIGTERM, in a session of its own."""
+    install(name, before="""
+        trap '' TERM
+        setsid sh -c 'echo $$ > outsider.'$$'; exec sleep 600' &
+        until [ -s outsider.$$ ]; do sleep 0.01; done""")
+
+
+def groups_of(name):
+    """Returns the process groups of such an app and of its helper."""
+    pid = status()[name][1]
+    path = f"outsider.{pid}"
+    wait_for(lambda: os.path.exists(path) and os.path.getsize(path), "its helper has started")
+    with open(path) as file:
+        return [pid, int(file.read())]
+
+
+def test_a_killed_app_is_all_gone_before_it_starts_again():
+    install_with_outsider("stubborn")
+    with daemon("--save-time 1m"):
+        send("launch stubborn")
+        for is_frozen in [False, True] * 5:
+            groups = groups_of("stubborn")
+            if is_frozen:
+                send("home")
+                wait_for_state("stubborn", "frozen/saved")
+            send("kill stubborn")
+            send("launch stubborn")
+            assert not any(map(kernel_states, groups))
+            assert all(map(is_running, groups_of("stubborn")))
+            assert status()["stubborn"][0] == "foreground"
+
+
 def test_no_app_outlives_the_daemon():
     install("writer", on_save=f"sleep 0.2; echo done > progress; {SAVE}")
     for stop, code in [(signal.SIGKILL, -signal.SIGKILL), (signal.SIGTERM, 0)]:
