@@ -38,7 +38,8 @@ The timeline has the seconds since the daemon started, the app, the transition a
 | `overlay APP` | Opens an app over the screen, in place of any other overlay |
 | `dismiss` | Sends the overlay away |
 | `home` | Sends everything on the screen away |
-| `kill APP` | Ends an app at once, with everything that it started, whether or not it has saved |
+| `close APP` | Ends an app once it has saved |
+| `kill APP` | Ends an app at once, whether or not it has saved |
 | `input BUTTON` | Sends a word to the app that has the focus |
 | `status`, `timeline` | Show each app's state and process ID, or the transitions |
 
@@ -60,6 +61,13 @@ or `error: REASON`.
 
 An app with work earns one turn by staying frozen for the whole `--rest`. Waiting longer earns
 nothing more, and the unused part of a turn is lost.
+
+## Closing
+An app is *safe* if it's `frozen/saved` or `background/saved`. `close` ends a safe app at once, and
+refuses one that missed its save. Any other leaves the screen, and ends if it answers its save in
+time. If it misses, the close is given up, and bringing it back first calls the close off.
+
+Ending an app kills everything that it started, and a later launch starts a new process.
 
 ## Writing an app
 An app reads notices on its standard input and writes reports on its standard output, a line each.

@@ -33,7 +33,8 @@ pub table Role | has_focus: Bool {
 // What came of the save that an app was asked for when it last left the screen.
 pub type Outcome = saved | unsaved
 
-pub data Save { ticket: Ticket, deadline: Duration }
+// A delayed close is part of the save that it's waiting for, so it can't outlast that save.
+pub data Save { ticket: Ticket, deadline: Duration, then_close: Bool = false }
 
 // No balance is kept, so there's nowhere to bank background time. A frozen app only has the time
 // that it was frozen at, and a turn only has the time that it ends at.
@@ -45,6 +46,7 @@ pub type State = closed | shown(Role) | saving(Save) | frozen(Rest) | background
 pub type Event =
   | show(Role)            // The player brought it to the screen.
   | leave                 // The player switched away from it.
+  | close_after_save      // The player wants it closed once it has saved.
   | acknowledged(Ticket)  // It says that it has saved.
   | declared(Work?)       // It says what work it has for the background.
   | tick                  // Time has passed.
@@ -66,6 +68,8 @@ pub fn State.is_unsaved(self) -> Bool {
   }
 }
 
+pub fn State.is_closing(self) -> Bool { self is :saving(save) and save.then_close }
+
 // It can be ended without costing the player any progress.
 pub fn State.is_safe(self) -> Bool {
   claim result == is_recorded_as(self, :saved)
@@ -86,6 +90,10 @@ pub spec fn is_overdue(state: State, now: Duration) -> Bool {
     or (state is :background(turn) and turn.ends < now)
 }
 
+pub spec fn with_close(state: State) -> State {
+  if state is :saving(save) { :saving(Save { ..save, then_close: true }) } else { state }
+}
+
 spec fn answers_in_time(state: State, event: Event, now: Duration) -> Bool {
   state is :saving(save) and event == :acknowledged(save.ticket) and now < save.deadline
 }
@@ -98,6 +106,8 @@ pub type App {
   pub readonly unanswered: Set<Ticket> = Set(),
 }
   claim if @state is :saving(save) { save.ticket == @last_ticket }
+  // A new process inherits no work, and no saves to answer.
+  claim if @state is :closed { @work is none and @unanswered.is_empty() }
 
 pub fn App.new() -> App { App {} }
 
@@ -142,15 +152,19 @@ pub fn App.handle(edit self, event: Event, now: Duration, policy: Policy) {
   // Each departure gets a ticket that was never used before, and a deadline that nothing extends.
   claim @last_ticket >= old @last_ticket
   claim if old @state is :shown(_) and event is :leave { @state is :saving(_) }
-  claim if @state is :saving(save) and @state != old @state {
+  claim if @state is :saving(save) and @state != old @state and event is not :close_after_save {
     old @state is :shown(_)
       and save.ticket > old @last_ticket
       and save.deadline == now + policy.save_time
+      and not save.then_close
   }
+
+  // Asking for a close changes nothing else about the save.
+  claim if event is :close_after_save { @state == with_close(old @state) }
 
   // An app has its whole time to save, unless it answers, exits or is brought back.
   claim if old @state is :saving(save) and now < save.deadline and event is not :show(_) | :exited {
-    @state == old @state or event == :acknowledged(save.ticket)
+    @state == old @state or event == :acknowledged(save.ticket) or event is :close_after_save
   }
 
   claim if old @state is :saving(save) and event is :tick {
@@ -196,6 +210,7 @@ pub fn App.handle(edit self, event: Event, now: Duration, policy: Policy) {
       @unanswered.add(@last_ticket)
       @state = :saving(Save { ticket: @last_ticket, deadline: now + policy.save_time })
     }
+    :close_after_save => if edit @state is :saving(save) { save.then_close = true }
     :acknowledged(ticket) => {
       @unanswered.swap_remove(ticket)
 
@@ -205,6 +220,8 @@ pub fn App.handle(edit self, event: Event, now: Duration, policy: Policy) {
       }
     }
     :declared(work) => {
+      // A report may follow the answer that closed the app, and mustn't pass to its next process.
+      if @state is :closed { return }
       @work = work
 
       // A turn is for the work that earned it, and whatever is left of it is lost.

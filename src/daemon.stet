@@ -77,6 +77,7 @@ pub fn serve(socket: Path, apps_folder: Path, policy: Policy, signals: sockets.S
     was_requested(:play(move)) or (move is :home and sockets.SignalQueue.next returned some(_))
   }
 
+  claim before Switcher.close(_, name, now) { was_requested(:close(name)) and is_the_time(now) }
   claim before Switcher.kill(_, name, now) { was_requested(:kill(name)) and is_the_time(now) }
 
   // However many commands are waiting, the apps are attended to between any two.
@@ -206,6 +207,7 @@ fn Daemon.handle_request(edit self) {
 fn Daemon.respond(edit self, request: Request) -> Text {
   match request {
     :play(move) => @play(move)
+    :close(name) => @close(name)
     :kill(name) => @kill(name)
     :input(button) => @send_input(button)
     :status => return @status()
@@ -217,6 +219,13 @@ fn Daemon.respond(edit self, request: Request) -> Text {
 
 fn Daemon.refuse_if_stopping(self) {
   if @is_stopping { fail Refused { reason: "the daemon is stopping" } }
+}
+
+fn Daemon.close(edit self, name: Text) {
+  @refuse_if_stopping()
+  now = @check_time()
+  @switcher.close(name, now)
+  @carry_out()
 }
 
 fn Daemon.kill(edit self, name: Text) {

@@ -22,8 +22,9 @@ type Action =
   | serve(Serve)         // run the daemon
   | launch(app: Text)    // bring an app to the foreground, starting it if necessary
   | overlay(app: Text)   // open an app over whatever is on the screen
-  | dismiss              // close the overlay
+  | dismiss              // send the overlay away
   | home                 // go to the home screen
+  | close(app: Text)     // end an app once it has saved
   | kill(app: Text)      // end an app at once, whether or not it has saved
   | input(button: Text)  // send a button press to the app that has the focus
   | status               // show each app's state
@@ -97,6 +98,7 @@ fn main() -> u8 {
     :overlay(name) => send(socket, "overlay {name}")
     :dismiss => send(socket, "dismiss")
     :home => send(socket, "home")
+    :close(name) => send(socket, "close {name}")
     :kill(name) => send(socket, "kill {name}")
     :input(button) => send(socket, "input {button}")
     :status => send(socket, "status")

@@ -16,6 +16,7 @@ type Step =
   | answer(Who, is_stale: Bool)
   | declare(Who, Work?)
   | crash(Who)
+  | close(Who)
   | kill(Who)
   | pass(Few)
 
@@ -27,13 +28,17 @@ data ModelApp {
   beats_left: Int = 0,
   saves: Int = 0,
   work: Work? = none,
+  is_closing: Bool = false,
 }
 
 fn ModelApp.is_on_screen(self) -> Bool { @label is "foreground" | "overlay" | "covered" }
 
+fn ModelApp.is_safe(self) -> Bool { @label is "frozen/saved" | "background/saved" }
+
 fn ModelApp.enter(edit self, label: Str, beats: Int = 0) {
   @label = label
   @beats_left = beats
+  @is_closing = false
 }
 
 fn ModelApp.depart(edit self) {
@@ -84,14 +89,25 @@ fn model_step(edit apps: [ModelApp], step: Step) -> Bool {
     }
     :answer(who, is_stale) => if apps[Int(who)].label == "saving" and not is_stale {
       apps[Int(who)].record = "saved"
-      apps[Int(who)].freeze()
+      if apps[Int(who)].is_closing { apps[Int(who)].end() } else { apps[Int(who)].freeze() }
     }
     :declare(who, work) => {
       edit each = apps[Int(who)]
       if each.label.starts_with("background") and each.work != work { each.freeze() }
-      each.work = work
+      if each.label != "closed" { each.work = work }
     }
     :crash(who) => apps[Int(who)].end()
+    :close(who) => {
+      edit each = apps[Int(who)]
+      if each.is_on_screen() { each.depart() }
+      if each.is_safe() {
+        each.end()
+      } else if each.label == "saving" {
+        each.is_closing = true
+      } else {
+        return false
+      }
+    }
     :kill(who) => {
       if apps[Int(who)].label == "closed" { return false }
       apps[Int(who)].end()
@@ -125,6 +141,7 @@ fn real_step(edit real: Switcher, edit now: Duration, step: Step, model: [ModelA
     }
     :declare(who, work) => real.declare(who.name, work, now)
     :crash(who) => real.note_exit(who.name, :code(1), now)
+    :close(who) => real.close(who.name, now)
     :kill(who) => real.kill(who.name, now)
     :pass(beats) => {
       end = now + beat * beats

@@ -110,6 +110,7 @@ fn signal_for(transition: Transition) -> unix.SignalKind? {
 fn notice_for(transition: Transition) -> Text? {
   match transition.to {
     :shown(role) => if role.has_focus { "focus\n" } else { "blur\n" }
+    :saving(_) if transition.from is :saving(_) => none  // It has been asked already.
     :saving(save) => "save {save.ticket} {(save.deadline - transition.at).ms()}\n"
     :background(turn) => "turn {turn.work.name} {(turn.ends - transition.at).ms()}\n"
     :closed | :frozen(_) => none

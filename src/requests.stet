@@ -2,7 +2,7 @@
 // of which is "ok" or begins with "error: ".
 import ./roster { Move }
 
-pub type Request = play(Move) | kill(Text) | input(Text) | status | timeline
+pub type Request = play(Move) | close(Text) | kill(Text) | input(Text) | status | timeline
 
 pub data Refused { reason: Text }
 
@@ -10,7 +10,7 @@ pub const success = "ok"
 pub const error_prefix = "error: "
 
 const commands =
-  "launch APP, overlay APP, dismiss, home, kill APP, input BUTTON, status or timeline"
+  "launch APP, overlay APP, dismiss, home, close APP, kill APP, input BUTTON, status or timeline"
 
 const name_bytes = ascii_set_where(c => c is 'a'..='z' | 'A'..='Z' | '0'..='9' | '-' | '_' | '.')
 
@@ -21,6 +21,7 @@ pub fn parse(line: [u8]) -> Request {
     ["overlay", name] => :play(:overlay(checked_name(name)))
     ["dismiss"] => :play(:dismiss)
     ["home"] => :play(:home)
+    ["close", name] => :close(checked_name(name))
     ["kill", name] => :kill(checked_name(name))
     ["input", button] => :input(button)
     ["status"] => :status

@@ -3,6 +3,7 @@ test parse {
   " overlay  menu "  => :play(:overlay("menu"))
   "dismiss"          => :play(:dismiss)
   "home"             => :play(:home)
+  "close game"       => :close("game")
   "kill game"        => :kill("game")
   "input A"          => :input("A")
   "status"           => :status
@@ -11,5 +12,5 @@ test parse {
 
 expect parse(each("", "launch", "launch a b", "home now", "HOME", "input")) fails Refused { .. }
 expect parse("launch {each("..", ".hidden", "../x", "/bin/sh", "a/b", "é")}") fails Refused { .. }
-expect parse("kill{each("", " a b", " ../x")}") fails Refused { .. }
+expect parse("{each("close", "kill")}{each("", " a b", " ../x")}") fails Refused { .. }
 expect parse([0xff]) fails Refused { .. }

@@ -14,6 +14,8 @@ pub type Cause =
   | timer
   | exit_of(Text, Ending)
   | kill_of(Text)
+  | close_of(Text)
+  | delayed_close
 
 // A late answer is recorded too, as a transition whose `from` and `to` are the same.
 pub data Transition { at: Duration, name: Text, from: State, to: State, cause: Cause }

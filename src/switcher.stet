@@ -1,5 +1,7 @@
 // What's on the screen, and how the player's moves change it.
-import ./app { Outcome, Policy, Rest, Role, State, Ticket, Turn, Work, is_overdue, is_recorded_as }
+import ./app {
+  Outcome, Policy, Rest, Role, State, Ticket, Turn, Work, is_overdue, is_recorded_as, with_close,
+}
 import ./roster { Cause, Ending, Move, Roster, Transition }
 
 // With neither an app in front nor an overlay, it's the home screen.
@@ -11,13 +13,14 @@ pub fn Screen.role_of(self, name: Str) -> Role? {
   if @overlay is none { :foreground } else { :covered }
 }
 
-pub type Refusal = already_in_front | no_overlay | not_running(Text)
+pub type Refusal = already_in_front | no_overlay | not_running(Text) | not_saved(Text)
 
 pub fn Refusal.message(self) -> Text {
   match self {
     :already_in_front => "the app in front can't be its own overlay"
     :no_overlay => "no overlay is open"
     :not_running(name) => "{name} isn't running"
+    :not_saved(name) => "{name} hasn't saved"
   }
 }
 
@@ -64,7 +67,8 @@ pub type Switcher { pub readonly screen: Screen = Screen {}, pub readonly roster
   claim every method {
     every name: Text {
       was = (old @roster).state_of(name)
-      @roster.state_of(name) is not :saving(_) or @roster.state_of(name) == was or was is :shown(_)
+      state = @roster.state_of(name)
+      state is not :saving(_) or state == was or state == with_close(was) or was is :shown(_)
     }
   }
   // Tickets are never reused, so the answer to an old save can't pass for a new one's.
@@ -77,9 +81,19 @@ pub type Switcher { pub readonly screen: Screen = Screen {}, pub readonly roster
   claim every method except [take_transitions] {
     (old @roster.transitions).is_prefix_of(@roster.transitions)
   }
-  // An app's work is what it last reported.
-  claim every method except [declare, note_exit, kill, end] {
-    every name: Text { @roster.work_of(name) == (old @roster).work_of(name) }
+  // An app's work is what it last reported, until it ends.
+  claim every method except [declare] {
+    every name: Text {
+      @roster.work_of(name) == (old @roster).work_of(name)
+        or (@roster.state_of(name) is :closed and @roster.work_of(name) is none)
+    }
+  }
+  // A close that was called off or given up never comes back by itself.
+  claim every method except [close] {
+    every name: Text {
+      not @roster.state_of(name).is_closing()
+        or @roster.state_of(name) == (old @roster).state_of(name)
+    }
   }
 
 pub fn Switcher.new(policy: Policy) -> Switcher {
@@ -112,6 +126,7 @@ spec fn follows_the_screen(
       and save.ticket > was.last_ticket_of(name)
       and save.ticket == apps.last_ticket_of(name)
       and save.deadline == now + was.policy.save_time
+      and not save.then_close
   } else {
     apps.state_of(name) == was.state_of(name)
   }
@@ -155,10 +170,15 @@ pub fn Switcher.acknowledge(edit self, name: Text, ticket: Ticket, now: Duration
     was = (old @roster).state_of(each)
     is_in_time =
       each == name and was is :saving(save) and save.ticket == ticket and now < save.deadline
-    @roster.state_of(each) == if is_in_time { frozen_as(:saved, now) } else { was }
+    once_saved = if was.is_closing() { State.closed } else { frozen_as(:saved, now) }
+    @roster.state_of(each) == if is_in_time { once_saved } else { was }
   }
 
+  was_closing = @roster.state_of(name).is_closing()
   @roster.apply(name, :acknowledged(ticket), :acknowledged(ticket), now)
+  if was_closing and @roster.state_of(name).is_safe() {
+    @roster.apply(name, :exited, :delayed_close, now)
+  }
 }
 
 pub fn Switcher.declare(edit self, name: Text, work: Work?, now: Duration) {
@@ -166,7 +186,8 @@ pub fn Switcher.declare(edit self, name: Text, work: Work?, now: Duration) {
 
   claim @screen == old @screen
   claim every each: Text {
-    @roster.work_of(each) == if each == name { work } else { (old @roster).work_of(each) }
+    is_heard = each == name and @roster.state_of(each) is not :closed
+    @roster.work_of(each) == if is_heard { work } else { (old @roster).work_of(each) }
   }
 
   // A report of work only ends a turn that's for other work. It never starts one, or ends a save.
@@ -223,15 +244,20 @@ pub fn Switcher.tick(edit self, now: Duration) {
   }
 }
 
-// The app is closed, and its work is forgotten. No other app leaves the screen, or has its work,
-// its save, its turn or its rest disturbed.
-spec fn ends_alone(was: Roster, apps: Roster, name: Str) -> Bool {
-  apps.state_of(name) is :closed and apps.work_of(name) is none and every other: Text {
+// No other app leaves the screen, or has its work, its save, its turn or its rest disturbed.
+spec fn spares_the_others(was: Roster, apps: Roster, name: Str) -> Bool {
+  every other: Text {
     before = was.state_of(other)
     state = apps.state_of(other)
     is_undisturbed = state == before or (before is :shown(_) and state is :shown(_))
     other == name or (is_undisturbed and apps.work_of(other) == was.work_of(other))
   }
+}
+
+spec fn ends_alone(was: Roster, apps: Roster, name: Str) -> Bool {
+  apps.state_of(name) is :closed
+    and apps.work_of(name) is none
+    and spares_the_others(was, apps, name)
 }
 
 pub fn Switcher.note_exit(edit self, name: Text, ending: Ending, now: Duration) {
@@ -253,6 +279,37 @@ pub fn Switcher.kill(edit self, name: Text, now: Duration) {
 
   if @roster.state_of(name) is :closed { fail Refusal.not_running(name) }
   @end(name, :kill_of(name), now)
+}
+
+// Ends the app now if it's safe, and otherwise when `acknowledge` finds that it has saved.
+pub fn Switcher.close(edit self, name: Text, now: Duration) {
+  proved require @roster.is_up_to_date(now)
+
+  claim match (old @roster).state_of(name) {
+    :shown(_) => succeeds
+      and @roster.state_of(name) is :saving(save)
+      and save.then_close
+      and save.deadline == now + @roster.policy.save_time
+    :saving(_) => succeeds and @roster.state_of(name) == with_close((old @roster).state_of(name))
+    was if is_recorded_as(was, :saved) => succeeds and ends_alone(old @roster, @roster, name)
+    else => fails and identical(self, old self)
+  }
+
+  claim spares_the_others(old @roster, @roster, name)
+
+  state = @roster.state_of(name)
+  match state {
+    :closed => fail Refusal.not_running(name)
+    :frozen(_) | :background(_) => {
+      if not state.is_safe() { fail Refusal.not_saved(name) }
+      @roster.apply(name, :exited, :close_of(name), now)
+    }
+    :shown(_) | :saving(_) => {
+      @screen = @screen.without(name)
+      arrange(edit @roster, @screen, :close_of(name), now)
+      @roster.apply(name, :close_after_save, :close_of(name), now)
+    }
+  }
 }
 
 // If an overlay ends, the app under it gets the focus back.

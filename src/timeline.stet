@@ -52,7 +52,7 @@ pub fn label(state: State) -> Text {
 fn line_for(transition: Transition) -> Text {
   Transition { at, name, from, to, .. } = transition
   time = at.float_seconds().to_fixed(3).pad_start(9)
-  change = if from == to { label(to) } else { "{label(from)} -> {label(to)}" }
+  change = if label(from) == label(to) { label(to) } else { "{label(from)} -> {label(to)}" }
   "{time}  {name.pad_end(10)}  {change.pad_end(36)}  {reason_for(transition)}\n"
 }
 
@@ -63,6 +63,11 @@ fn reason_for(transition: Transition) -> Text {
     :exit_of(name, ending) => "{name} {ending_text(ending)}"
     :kill_of(name) if to is :closed and not from.is_safe() => "kill {name} when it wasn't safe"
     :kill_of(name) => "kill {name}"
+    :close_of(name) if from is :saving(save) => {
+      return "close {name}, which is delayed until it answers save {save.ticket}"
+    }
+    :close_of(name) => "close {name}"
+    :delayed_close => return "close {transition.name} is done"
     :acknowledged(ticket) if from == to => return "ignored a late answer to save {ticket}"
     :acknowledged(ticket) => return "answered save {ticket} in time"
     :work_changed => "its work ended"
@@ -70,6 +75,7 @@ fn reason_for(transition: Transition) -> Text {
   }
 
   if from is :saving(save) { reason.add(", which cut save {save.ticket} short") }
+  if from.is_closing() { reason.add(", so the close is called off") }
   if from is :background(turn) { reason.add(", which cut its {turn.work.name} turn short") }
   if to is :saving(save) {
     reason.add(", so save {save.ticket} is due in {save.deadline - at}")
@@ -97,7 +103,10 @@ fn ending_text(ending: Ending) -> Text {
 
 fn timer_text(transition: Transition) -> Text {
   match (transition.from, transition.to) {
-    (:saving(save), _) => "missed the deadline for save {save.ticket}"
+    (:saving(save), _) => {
+      consequence = if save.then_close { ", so the close is given up" } else { "" }
+      "missed the deadline for save {save.ticket}{consequence}"
+    }
     (:background(turn), _) => "its {turn.work.name} turn is over"
     (_, :background(turn)) => "earned a {turn.work.name} turn of {turn.ends - transition.at}"
     else => panic("no timer makes this transition")
