@@ -33,7 +33,7 @@ The timeline has the seconds since the daemon started, the app, the transition a
 ## Commands
 | Command | What it does |
 |-|-|
-| `serve --apps FOLDER` | Runs the daemon. It also takes `--save-time` (2s), `--music-turn` (1s), `--download-turn` (500ms) and `--rest` (3s) |
+| `serve --apps FOLDER` | Runs the daemon. It also takes `--save-time` (2s), `--music-turn` (1s), `--download-turn` (500ms), `--rest` (3s) and `--max-apps` (no limit) |
 | `launch APP` | Brings an app to the foreground, starting it if necessary |
 | `overlay APP` | Opens an app over the screen, in place of any other overlay |
 | `dismiss` | Sends the overlay away |
@@ -68,6 +68,15 @@ refuses one that missed its save. Any other leaves the screen, and ends if it an
 time. If it misses, the close is given up, and bringing it back first calls the close off.
 
 Ending an app kills everything that it started, and a later launch starts a new process.
+
+## Making room
+`--max-apps N` limits how many apps aren't closed. When `launch` or `overlay` names a closed app at
+the limit, the first of these that applies is done:
+1. If the name is no executable file in the folder, the command is refused.
+2. If any app is safe, one is evicted. Apps without background work go first, then the one that left
+   the screen longest ago, then the first name in ASCII order. The eviction stands even if the new
+   app then fails to start.
+3. Otherwise the command is refused with `no room for APP`.
 
 ## Writing an app
 An app reads notices on its standard input and writes reports on its standard output, a line each.

@@ -4,11 +4,14 @@
 // Numbers an app's saves, so that the answer to an old one can't pass for the current one's.
 pub type Ticket = Int
 
+pub type AppLimit = Int where it >= 1, "has to be at least 1"
+
 pub data Policy {
   save_time: Duration,
   music_turn: Duration,
   download_turn: Duration,
-  rest: Duration,  // how long an app has to stay frozen to earn a turn
+  rest: Duration,              // how long an app has to stay frozen to earn a turn
+  max_apps: AppLimit? = none,  // how many apps may be open at once
 } where save_time > 0s, music_turn > 0s, download_turn > 0s, rest > 0s
 
 // The kinds of work that earn background time.
@@ -102,6 +105,7 @@ pub type App {
   pub readonly state: State = :closed,
   pub readonly work: Work? = none,
   pub readonly last_ticket: Ticket = 0,
+  pub readonly left_at: Duration = 0s,  // when it last left the screen
   // The saves that it was asked for and hasn't answered, including those that are over.
   pub readonly unanswered: Set<Ticket> = Set(),
 }
@@ -148,6 +152,8 @@ pub fn App.handle(edit self, event: Event, now: Duration, policy: Policy) {
   claim if @state is :shown(_) {
     event is :show(_) or (@state == old @state and event is not :leave | :exited)
   }
+
+  claim @left_at == if old @state is :shown(_) and event is :leave { now } else { old @left_at }
 
   // Each departure gets a ticket that was never used before, and a deadline that nothing extends.
   claim @last_ticket >= old @last_ticket
@@ -206,6 +212,7 @@ pub fn App.handle(edit self, event: Event, now: Duration, policy: Policy) {
   match event {
     :show(role) => @state = :shown(role)
     :leave => if @state is :shown(_) {
+      @left_at = now
       @last_ticket += 1
       @unanswered.add(@last_ticket)
       @state = :saving(Save { ticket: @last_ticket, deadline: now + policy.save_time })

@@ -70,6 +70,7 @@ pub fn serve(socket: Path, apps_folder: Path, policy: Policy, signals: sockets.S
   }
 
   claim before Switcher.tick(_, now) { is_the_time(now) }
+  claim before Switcher.make_room(_, _, now) { is_the_time(now) }
   claim before Switcher.play(_, _, now) { is_the_time(now) }
 
   // The screen only moves as the latest command says, or to go home after a signal to stop.
@@ -235,14 +236,33 @@ fn Daemon.kill(edit self, name: Text) {
   @carry_out()
 }
 
-// The process starts first, so that nothing changes if it can't.
+// The process starts first, so that the screen doesn't change if it can't.
 fn Daemon.play(edit self, move: Move) {
   @refuse_if_stopping()
-  if move is :launch(name) | :overlay(name) and @switcher.roster.state_of(name) is :closed {
-    @start(name)
+  if @switcher.roster.newcomer(move) is some(name) {
+    if not @switcher.roster.has_room() {
+      @check_program(name)
+      @make_room(name)
+    }
+
+    if @switcher.roster.has_room() { @start(name) }
   }
 
   @switch(move)
+}
+
+// Like a load, this takes as long as the disk does, and the other apps carry on.
+fn Daemon.check_program(edit self, name: Text) {
+  folder = copy @apps_folder
+  (_, problem) = tasks.race(() => @tend_apps(), () => processes.why_not_executable(folder, name))
+  @handle_reports()
+  if problem is some(failure) { fail failure }
+}
+
+fn Daemon.make_room(edit self, newcomer: Text) {
+  now = @check_time()
+  @switcher.make_room(newcomer, now)
+  @carry_out()
 }
 
 // However long the program takes to load, the other apps carry on. Only other commands wait.
@@ -251,7 +271,7 @@ fn Daemon.start(edit self, name: Text) {
   claim after Processes.wait returned _ { Daemon.handle_reports called }
   claim @is_caught_up()
 
-  while not @processes.can_add(name) {
+  while not @processes.can_add(name, @switcher.roster.policy.max_apps) {
     @wait_for_apps()
     @handle_reports()
   }

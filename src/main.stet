@@ -4,7 +4,7 @@ import error
 import io
 import sockets
 import system
-import ./app { Policy }
+import ./app { AppLimit, Policy }
 import ./daemon
 import ./remote
 import ./requests { Refused }
@@ -36,6 +36,7 @@ data Serve {
   music_turn: Time = 1s,        // how long a background turn for music lasts
   download_turn: Time = 500ms,  // how long a background turn for a download lasts
   rest: Time = 3s,              // how long an app stays frozen to earn a turn
+  max_apps: AppLimit?,          // how many apps may be open at once, if there's a limit
 }
 
 Serve is cli.Cli {
@@ -44,12 +45,13 @@ Serve is cli.Cli {
   music_turn as "--music-turn TIME"
   download_turn as "--download-turn TIME"
   rest as "--rest TIME"
+  max_apps as "--max-apps N"
 }
 
 // Apps are told times in whole milliseconds.
 type Time = Duration where it >= 1ms, "has to be at least 1ms"
 
-// The rules run with the times that the command line gave.
+// The rules run with the times and the limit that the command line gave.
 claim before Switcher.new(policy) {
   any cli.read<Options>(_, _, _, _, _) returned options {
     options.action is :serve(given)
@@ -57,6 +59,7 @@ claim before Switcher.new(policy) {
       and policy.music_turn == given.music_turn
       and policy.download_turn == given.download_turn
       and policy.rest == given.rest
+      and policy.max_apps == given.max_apps
   }
 }
 
@@ -66,6 +69,7 @@ fn serve(socket: Path, options: Serve) -> u8 {
     music_turn: options.music_turn,
     download_turn: options.download_turn,
     rest: options.rest,
+    max_apps: options.max_apps,
   }
 
   sockets.receive_signals([:term, :int, :hup], signals => {

@@ -501,3 +501,50 @@ test "a close that finishes while the daemon is stopping isn't logged as a loss"
     expect daemon.wait_for_exit(1s) == 0 and daemon.stderr() == ""
   })
 }
+
+fn worker(work: Str) -> Script {
+  Script { steps: [ScriptStep.stdout("work {work}\n")] + saver([0s]).steps }
+}
+
+test "at the limit, the safe app without work that left longest ago is evicted" {
+  with_daemon("--max-apps 3", _ => {
+    Exec.register("apps/music", worker("music"))
+    Exec.register("apps/store", worker("download"))
+    for command in ["launch music", "launch menu", "launch game", "home"] {
+      play([command])
+      wait(1s)
+    }
+
+    expect run_command("launch nowhere") == refusal("can't start the app: no such file or folder")
+    expect summary().count("/saved") == 3
+    play(["launch hung", "launch store"])
+    expect story().contains("menu frozen/saved -> closed evicted to make room for hung")
+    expect story().contains("game frozen/saved -> closed evicted to make room for store")
+    wait(100ms)
+    expect summary() == "focus: store, music background/saved, hung saving, store foreground"
+  })
+}
+
+test "an eviction stands if the program then fails to start" {
+  with_daemon("--max-apps 2", _ => {
+    Exec.register("apps/text", Script { runnable: false })
+    play(["launch menu", "launch game"])
+    wait(1s)
+    Exec.find.answer_next(:found)  // The fake has no file that's executable but isn't a program.
+    expect run_command("launch text") == refusal("can't start the app: it isn't a program")
+    expect summary() == "focus: game, game foreground"
+  })
+}
+
+test "there's no room if no app is safe, saving or leaving" {
+  with_daemon("--max-apps 2", _ => {
+    play(["launch hung", "launch game"])
+    wait(3s)
+    before = story()
+    expect run_command("overlay menu") == refusal("no room for menu")
+    expect story() == before and Exec.calls.size == 2
+    for limit in ["0", "-1", "1.5", "many"] {
+      expect run_command("serve --apps apps --max-apps {limit}").exit_code == 2
+    }
+  })
+}

@@ -1,11 +1,11 @@
 // Plays random sessions on the switcher and on a model that shares none of its code. The model
 // has countdowns in place of deadlines, and steps through time half a second at a time.
-import ./app { State, Work }
+import ./app { AppLimit, Policy, State, Work }
 import ./samples { policy }
 import ./switcher { Switcher }
 import ./timeline
 
-type Who = a | b | c
+type Who = a | b | c | d
 type Few = Int where 0 <= it <= 8
 
 type Step =
@@ -29,6 +29,7 @@ data ModelApp {
   saves: Int = 0,
   work: Work? = none,
   is_closing: Bool = false,
+  beats_away: Int = 0,
 }
 
 fn ModelApp.is_on_screen(self) -> Bool { @label is "foreground" | "overlay" | "covered" }
@@ -44,6 +45,7 @@ fn ModelApp.enter(edit self, label: Str, beats: Int = 0) {
 fn ModelApp.depart(edit self) {
   @saves += 1
   @record = "unsaved"
+  @beats_away = 0
   @enter("saving", 4)
 }
 
@@ -115,6 +117,7 @@ fn model_step(edit apps: [ModelApp], step: Step) -> Bool {
     :pass(beats) => for _ in 0..beats {
       for edit each in apps {
         each.beats_left -= 1
+        each.beats_away += 1
         each.act_on_countdown()
       }
     }
@@ -129,8 +132,36 @@ fn model_step(edit apps: [ModelApp], step: Step) -> Bool {
   true
 }
 
+data Model { apps: List<ModelApp>, limit: AppLimit? }
+
+// Returns false if there's no room and no app is safe.
+fn Model.find_room(edit self) -> Bool {
+  if @apps.count(each => each.label != "closed") != @limit { return true }
+  var places = List.filled_by(@apps.size, at => at).filter(at => @apps[at].is_safe())
+  if places.any(at => @apps[at].work is none) { places.retain(at => @apps[at].work is none) }
+  longest = places.map(at => @apps[at].beats_away).max() else return false
+  places.retain(at => @apps[at].beats_away == longest)
+  @apps[places[0]].end()
+  true
+}
+
+// Returns false if the step is refused.
+fn Model.take_step(edit self, step: Step) -> Bool {
+  if step is :launch(who) | :overlay(who)
+      and @apps[Int(who)].label == "closed"
+      and not @find_room() {
+    return false
+  }
+
+  model_step(edit @apps, step)
+}
+
 // Like the daemon, it only ticks while time passes if `next_due` says to.
 fn real_step(edit real: Switcher, edit now: Duration, step: Step, model: [ModelApp]) {
+  if step is :launch(who) | :overlay(who) and real.roster.state_of(who.name) is :closed {
+    real.make_room(who.name, now)
+  }
+
   match step {
     :launch(who) => real.play(:launch(who.name), now)
     :overlay(who) => real.play(:overlay(who.name), now)
@@ -156,15 +187,17 @@ fn real_step(edit real: Switcher, edit now: Duration, step: Step, model: [ModelA
 test "the switcher agrees with the model, and its transitions tell the whole story" (
   steps: List<Step>,
 ) {
-  var real = Switcher.new(policy), now = 0s, model = List.filled(3, ModelApp {})
+  limit = AppLimit.of(each(0..4))
+  var real = Switcher.new(Policy { ..policy, max_apps: limit }), now = 0s
+  var model = Model { apps: List.filled(Who.all.size, ModelApp {}), limit }
   var replayed = Map<Text, State>()
 
   // Random steps seldom get as far as a turn, so most sessions begin with apps that have work.
   opening: List<Step> = [:launch(:a), :declare(:a, :music), :launch(:b), :declare(:b, :download)]
   for step in (if steps.size % 4 == 0 { steps } else { opening + steps }) {
     var is_accepted = true
-    real_step(edit real, edit now, step, model) catch _ { is_accepted = false }
-    expect is_accepted == model_step(edit model, step)
+    real_step(edit real, edit now, step, model.apps) catch _ { is_accepted = false }
+    expect is_accepted == model.take_step(step)
 
     for transition in real.take_transitions() {
       expect transition.from == (replayed.get(transition.name) else State.closed)
@@ -174,7 +207,7 @@ test "the switcher agrees with the model, and its transitions tell the whole sto
 
     for who in Who.all {
       state = real.roster.state_of(who.name)
-      expect timeline.label(state) == model[Int(who)].label
+      expect timeline.label(state) == model.apps[Int(who)].label
       expect state == (replayed.get(who.name) else State.closed)
     }
   }

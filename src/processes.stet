@@ -4,7 +4,7 @@ import children
 import exec
 import streams
 import unix
-import ./app { Ticket, Work }
+import ./app { AppLimit, Ticket, Work }
 import ./roster { Ending, Transition }
 
 // No report is this long. Other output, of any length, is skipped.
@@ -32,6 +32,18 @@ pub type Processes {
 
 pub fn Processes.new() -> Processes { Processes {} }
 
+fn command_for(folder: Path, name: Str) -> Command {
+  // As a Path, the name can only choose among the programs in the folder.
+  program: Path = "{folder}/{name}"
+  exec.any_program(exec.path_argument(program))
+}
+
+// Returns none if the name is an executable file in the folder. It starts nothing.
+pub fn why_not_executable(folder: Path, name: Str) -> CannotStart? {
+  exec.check_exists(command_for(folder, name)) catch e { return CannotStart { reason: "{e}" } }
+  none
+}
+
 // Starts an app's program, for `add`. That takes as long as its disk does.
 pub fn load(folder: Path, name: Str) -> exec.StartResult {
   options = exec.Start {
@@ -42,13 +54,16 @@ pub fn load(folder: Path, name: Str) -> exec.StartResult {
     group: :tree(0s),
   }
 
-  // As a Path, the name can only choose among the programs in the folder.
-  program: Path = "{folder}/{name}"
-  exec.start(exec.any_program(exec.path_argument(program)), options)
+  exec.start(command_for(folder, name), options)
 }
 
-// An app that has been ended keeps its name until all its processes are gone.
-pub fn Processes.can_add(self, name: Text) -> Bool { not @links.has(name) }
+// An app that has been ended keeps its name and its room until all its processes are gone.
+pub fn Processes.can_add(self, name: Text, max_apps: AppLimit?) -> Bool {
+  claim if result and max_apps is some(limit) { @links.size + 1 <= limit }
+
+  is_full = max_apps is some(limit) and @links.size >= limit
+  not is_full and not @links.has(name)
+}
 
 pub fn Processes.add(edit self, name: Text, take started: exec.StartResult) {
   require not @links.has(name)

@@ -104,9 +104,10 @@ test "a transition for an app that has just exited is harmless" {
   expect Exec.signals == [:kill]  // That came at its exit, for whatever was left of its group.
 }
 
-test "nothing more is heard from an app that's been ended, and its name is free once it's gone" {
+test "nothing more is heard from an app that's been ended, and its place is free once it's gone" {
   var processes = with_game([:stdout("work music\nsaved 7\n"), :read_to_end])
   processes.follow([saving, :closed])
-  expect not processes.can_add("game")
-  expect processes.reports_within(1s).is_empty() and processes.can_add("game")
+  expect not processes.can_add("game", none) and not processes.can_add("menu", 1)
+  expect processes.can_add("menu", none) and processes.can_add("menu", 2)
+  expect processes.reports_within(1s).is_empty() and processes.can_add("game", 1)
 }

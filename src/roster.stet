@@ -16,6 +16,7 @@ pub type Cause =
   | kill_of(Text)
   | close_of(Text)
   | delayed_close
+  | room_for(Text)
 
 // A late answer is recorded too, as a transition whose `from` and `to` are the same.
 pub data Transition { at: Duration, name: Text, from: State, to: State, cause: Cause }
@@ -31,6 +32,7 @@ pub type Roster {
       a == b or not (first.state.has_focus() and second.state.has_focus())
     }
   }
+  claim if @policy.max_apps is some(limit) { open_count(@apps) <= limit }
   // So no change can go unrecorded.
   claim every method except [apply] { identical(@apps, old @apps) }
 
@@ -38,6 +40,22 @@ pub fn Roster.new(policy: Policy) -> Roster { Roster { policy } }
 
 pub fn Roster.state_of(self, name: Str) -> State {
   if @apps.get(name) is some(found) { found.state } else { :closed }
+}
+
+pub spec fn open_count(apps: Map<Text, App>) -> Int {
+  apps.values().count(each => each.state is not :closed)
+}
+
+pub fn Roster.has_room(self) -> Bool {
+  claim result == if @policy.max_apps is some(limit) { open_count(@apps) < limit } else { true }
+
+  limit = @policy.max_apps else return true
+  @apps.count((_, each) => each.state is not :closed) < limit
+}
+
+// The app that would have to be started for this move, if any.
+pub fn Roster.newcomer(self, move: Move) -> Text? {
+  if move is :launch(name) | :overlay(name) and @state_of(name) is :closed { name } else { none }
 }
 
 pub spec fn Roster.work_of(self, name: Str) -> Work? {
@@ -60,6 +78,8 @@ pub fn Roster.apply(edit self, name: Text, event: Event, cause: Cause, now: Dura
   proved require if event is :show(role) and role.has_focus {
     every other: Text { other == name or not @state_of(other).has_focus() }
   }
+
+  proved require if event is :show(_) and @state_of(name) is :closed { @has_room() }
 
   claim every other: Text {
     other == name or @state_of(other) == (old self).state_of(other)

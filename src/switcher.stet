@@ -2,6 +2,7 @@
 import ./app {
   Outcome, Policy, Rest, Role, State, Ticket, Turn, Work, is_overdue, is_recorded_as, with_close,
 }
+import ./room
 import ./roster { Cause, Ending, Move, Roster, Transition }
 
 // With neither an app in front nor an overlay, it's the home screen.
@@ -13,7 +14,12 @@ pub fn Screen.role_of(self, name: Str) -> Role? {
   if @overlay is none { :foreground } else { :covered }
 }
 
-pub type Refusal = already_in_front | no_overlay | not_running(Text) | not_saved(Text)
+pub type Refusal =
+  | already_in_front
+  | no_overlay
+  | not_running(Text)
+  | not_saved(Text)
+  | no_room(Text)
 
 pub fn Refusal.message(self) -> Text {
   match self {
@@ -21,6 +27,7 @@ pub fn Refusal.message(self) -> Text {
     :no_overlay => "no overlay is open"
     :not_running(name) => "{name} isn't running"
     :not_saved(name) => "{name} hasn't saved"
+    :no_room(name) => "no room for {name}"
   }
 }
 
@@ -88,6 +95,14 @@ pub type Switcher { pub readonly screen: Screen = Screen {}, pub readonly roster
         or (@roster.state_of(name) is :closed and @roster.work_of(name) is none)
     }
   }
+  // Only a kill or an exit can cost the player progress. Otherwise an app only ends if it had
+  // saved, or by the answer that completes its save, as `acknowledge` claims.
+  claim every method except [kill, note_exit, end, acknowledge] {
+    every name: Text {
+      was = (old @roster).state_of(name)
+      @roster.state_of(name) is not :closed or was is :closed or is_recorded_as(was, :saved)
+    }
+  }
   // A close that was called off or given up never comes back by itself.
   claim every method except [close] {
     every name: Text {
@@ -132,6 +147,10 @@ spec fn follows_the_screen(
   }
 }
 
+spec fn fits(apps: Roster, name: Str) -> Bool {
+  apps.state_of(name) is not :closed or apps.has_room()
+}
+
 pub fn Switcher.play(edit self, move: Move, now: Duration) {
   // A save that was missed can't pass for one that was cut short, so `tick` has to come first.
   proved require @roster.is_up_to_date(now)
@@ -140,9 +159,11 @@ pub fn Switcher.play(edit self, move: Move, now: Duration) {
   }
 
   claim if fails { identical(self, old self) }
-  claim if move is :launch(name) { succeeds and @roster.state_of(name) == :shown(:foreground) }
-  claim if move is :launch(name) { succeeds and @screen == Screen { front: name } }
-  claim if move is :overlay(name) and old @screen.front != name {
+  claim if move is :launch(name) and fits(old @roster, name) {
+    succeeds and @screen == Screen { front: name } and @roster.state_of(name) == :shown(:foreground)
+  }
+
+  claim if move is :overlay(name) and fits(old @roster, name) and old @screen.front != name {
     succeeds and @screen == Screen { front: old @screen.front, overlay: name }
   }
 
@@ -153,6 +174,7 @@ pub fn Switcher.play(edit self, move: Move, now: Duration) {
   claim if move is :home { succeeds and @screen == Screen {} }
   claim every name: Text { follows_the_screen(old @roster, @roster, name, @screen, now) }
 
+  if @roster.newcomer(move) is some(name) and not @roster.has_room() { fail Refusal.no_room(name) }
   @screen = @screen.after(move)
   arrange(edit @roster, @screen, :player(move), now)
 }
@@ -309,6 +331,21 @@ pub fn Switcher.close(edit self, name: Text, now: Duration) {
       arrange(edit @roster, @screen, :close_of(name), now)
       @roster.apply(name, :close_after_save, :close_of(name), now)
     }
+  }
+}
+
+// Evicts an app if there's no room and one is safe.
+pub fn Switcher.make_room(edit self, newcomer: Text, now: Duration) {
+  proved require @roster.is_up_to_date(now)
+
+  claim if not (old @roster).has_room() and room.choose_victim(old @roster) is some(victim) {
+    ends_alone(old @roster, @roster, victim) and @roster.has_room()
+  } else {
+    identical(self, old self)
+  }
+
+  if not @roster.has_room() and room.choose_victim(@roster) is some(victim) {
+    @roster.apply(victim, :exited, :room_for(newcomer), now)
   }
 }
 

@@ -67,6 +67,7 @@ fn reason_for(transition: Transition) -> Text {
       return "close {name}, which is delayed until it answers save {save.ticket}"
     }
     :close_of(name) => "close {name}"
+    :room_for(name) => "evicted to make room for {name}"
     :delayed_close => return "close {transition.name} is done"
     :acknowledged(ticket) if from == to => return "ignored a late answer to save {ticket}"
     :acknowledged(ticket) => return "answered save {ticket} in time"

@@ -285,6 +285,23 @@ def test_a_killed_app_is_all_gone_before_it_starts_again():
             assert status()["stubborn"][0] == "foreground"
 
 
+def test_only_an_executable_file_gets_an_app_evicted():
+    os.mkdir("apps/folder")
+    os.mkfifo("apps/pipe", 0o755)
+    os.symlink("nowhere", "apps/dangling")
+    for name, mode, text in [("plain", 0o644, ""), ("empty", 0o755, ""), ("orphan", 0o755, "#!/no/sh\n")]:
+        with open(f"apps/{name}", "w") as file:
+            file.write(text)
+        os.chmod(file.name, mode)
+    for name in ["nowhere", "folder", "pipe", "dangling", "plain", "x" * 4000, "empty", "orphan"]:
+        with daemon("--save-time 1m --max-apps 1"):
+            send("launch game")
+            send("home")
+            wait_for_state("game", "frozen/saved")
+            assert subprocess.run([PROGRAM, "launch", name], capture_output=True).returncode == 1
+            assert ("game" not in status()) == (name in ("empty", "orphan")), name
+
+
 def test_no_app_outlives_the_daemon():
     install("writer", on_save=f"sleep 0.2; echo done > progress; {SAVE}")
     for stop, code in [(signal.SIGKILL, -signal.SIGKILL), (signal.SIGTERM, 0)]:
