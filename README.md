@@ -76,7 +76,15 @@ the limit, the first of these that applies is done:
 2. If any app is safe, one is evicted. Apps without background work go first, then the one that left
    the screen longest ago, then the first name in ASCII order. The eviction stands even if the new
    app then fails to start.
-3. Otherwise the command is refused with `no room for APP`.
+3. If any app is saving, or the command sends one off the screen, the reply is `ok` and the new app
+   waits. Departing apps leave now. The new app starts as soon as there's room or a safe app to
+   evict, and is given up if there's neither and no app is left saving.
+4. Otherwise the command is refused with `no room for APP`.
+
+A waiting app is still closed, and `status` shows `waiting: APP` as its second line. A later
+`launch`, `overlay` or `home` that isn't refused calls the wait off. So does a signal to stop, and so
+does `dismiss` for a waiting overlay. The timeline shows each wait and each delayed close as it
+begins, and whether it was done, called off, given up or failed to start.
 
 ## Writing an app
 An app reads notices on its standard input and writes reports on its standard output, a line each.

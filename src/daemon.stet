@@ -71,6 +71,7 @@ pub fn serve(socket: Path, apps_folder: Path, policy: Policy, signals: sockets.S
 
   claim before Switcher.tick(_, now) { is_the_time(now) }
   claim before Switcher.make_room(_, _, now) { is_the_time(now) }
+  claim before Switcher.finish_wait(_, now) { is_the_time(now) }
   claim before Switcher.play(_, _, now) { is_the_time(now) }
 
   // The screen only moves as the latest command says, or to go home after a signal to stop.
@@ -116,6 +117,7 @@ pub fn serve(socket: Path, apps_folder: Path, policy: Policy, signals: sockets.S
 
     (_, signal) = tasks.race(() => daemon.wait(), () => signals.next())
     daemon.handle_reports()
+    if signal is none { daemon.start_waiting_app() }  // A signal is about to call the wait off.
     daemon.handle_request()
     if signal is not none { daemon.begin_stopping() }
   }
@@ -130,9 +132,7 @@ fn Daemon.begin_stopping(edit self) {
   @switch(:home) catch _ { panic("going home is never refused") }
 }
 
-fn Daemon.is_done(self) -> Bool {
-  @is_stopping and not @switcher.roster.apps.any((_, each) => each.state is :saving(_))
-}
+fn Daemon.is_done(self) -> Bool { @is_stopping and not @switcher.roster.is_any_saving() }
 
 // The timeline ends with the daemon, so the log says whose progress is lost.
 fn Daemon.close_apps(edit self) {
@@ -160,7 +160,9 @@ fn Daemon.time_to_sleep(self) -> Duration {
 fn Daemon.wait(edit self) {
   proved require @is_caught_up()
 
-  tasks.limit_waits(@time_to_sleep(), () => {
+  // If the last command left room for the waiting app, this only sends that command's reply.
+  time = if @switcher.ready_to_start() is none { @time_to_sleep() } else { 0s }
+  tasks.limit_waits(time, () => {
     tasks.cancel_when_with(edit @processes, () => @clients.wait(), (edit apps) => apps.wait())
   })
 }
@@ -249,6 +251,22 @@ fn Daemon.play(edit self, move: Move) {
   }
 
   @switch(move)
+}
+
+fn Daemon.start_waiting_app(edit self) {
+  claim if (old self).is_caught_up() { @is_caught_up() }
+
+  name = @switcher.ready_to_start() else return
+  @make_room(name)
+  @start(name) catch failure {
+    @switcher.fail_wait(failure.reason, @now())
+    @carry_out()
+    return
+  }
+
+  now = @check_time()
+  @switcher.finish_wait(now)
+  @carry_out()
 }
 
 // Like a load, this takes as long as the disk does, and the other apps carry on.
@@ -341,6 +359,7 @@ fn Daemon.carry_out(edit self) {
 
 fn Daemon.status(self) -> Text {
   var text = "focus: {@switcher.focus() else "(home screen)"}\n"
+  if @switcher.waiting is some(wait) { text.add("waiting: {wait.name}\n") }
   for name, each in @switcher.roster.apps {
     if each.state is :closed { continue }
     pid = @processes.pid(name) else continue

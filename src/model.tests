@@ -132,7 +132,7 @@ fn model_step(edit apps: [ModelApp], step: Step) -> Bool {
   true
 }
 
-data Model { apps: List<ModelApp>, limit: AppLimit? }
+data Model { apps: List<ModelApp>, limit: AppLimit?, waiting: Step? = none }
 
 // Returns false if there's no room and no app is safe.
 fn Model.find_room(edit self) -> Bool {
@@ -150,10 +150,29 @@ fn Model.take_step(edit self, step: Step) -> Bool {
   if step is :launch(who) | :overlay(who)
       and @apps[Int(who)].label == "closed"
       and not @find_room() {
-    return false
+    _ = model_step(edit @apps, if step is :launch(_) { :home } else { :dismiss })
+    if not @is_any_saving() { return false }
+    @waiting = step
+  } else if step is :dismiss and @waiting is some(:overlay(_)) {
+    @waiting = none
+  } else {
+    if not model_step(edit @apps, step) { return false }
+    if step is :launch(_) | :overlay(_) | :home { @waiting = none }
   }
 
-  model_step(edit @apps, step)
+  if @waiting is some(delayed) and @find_room() {
+    _ = model_step(edit @apps, delayed)
+    @waiting = none
+  }
+
+  if not @is_any_saving() { @waiting = none }
+  true
+}
+
+fn Model.is_any_saving(self) -> Bool { @apps.any(each => each.label == "saving") }
+
+fn Model.waiting_name(self) -> Text? {
+  if @waiting is some(:launch(who) | :overlay(who)) { who.name } else { none }
 }
 
 // Like the daemon, it only ticks while time passes if `next_due` says to.
@@ -182,6 +201,10 @@ fn real_step(edit real: Switcher, edit now: Duration, step: Step, model: [ModelA
   }
 
   real.tick(now)
+  if real.ready_to_start() is some(name) {
+    real.make_room(name, now)
+    real.finish_wait(now)
+  }
 }
 
 test "the switcher agrees with the model, and its transitions tell the whole story" (
@@ -198,11 +221,19 @@ test "the switcher agrees with the model, and its transitions tell the whole sto
     var is_accepted = true
     real_step(edit real, edit now, step, model.apps) catch _ { is_accepted = false }
     expect is_accepted == model.take_step(step)
+    expect real.waiting?.name == model.waiting_name()
 
     for transition in real.take_transitions() {
       expect transition.from == (replayed.get(transition.name) else State.closed)
       replayed[transition.name] = transition.to
       expect replayed.count((_, state) => state.has_focus()) <= 1
+      if limit is some(most) {
+        expect replayed.count((_, state) => state is not :closed) <= most
+      }
+
+      if transition.to is :closed and transition.cause is not :kill_of(_) | :exit_of(_, _) {
+        expect timeline.label(transition.from) is "closed" | "frozen/saved" | "background/saved"
+      }
     }
 
     for who in Who.all {

@@ -1,6 +1,17 @@
-// Which app to evict when there's no room for another.
+// Whether room can be made for another app, and which one to evict for it.
 import ./app { App, is_recorded_as }
 import ./roster { Roster }
+
+pub fn can_be_made(roster: Roster) -> Bool {
+  claim result
+    == (roster.has_room() or any name: Text { is_recorded_as(roster.state_of(name), :saved) })
+
+  roster.has_room() or choose_victim(roster) is not none
+}
+
+pub fn is_worth_waiting_for(roster: Roster) -> Bool {
+  can_be_made(roster) or roster.is_any_saving()
+}
 
 // Apps without work go first, then the one that left the screen longest ago, then by name.
 spec fn goes_before(name: Text, app: App, other_name: Text, other: App) -> Bool {

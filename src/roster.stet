@@ -7,6 +7,8 @@ pub type Move = launch(Text) | overlay(Text) | dismiss | home
 
 pub type Ending = code(Int) | signal(Int) | unknown
 
+pub type WaitStage = began(Move) | done | called_off(Move) | given_up | failed(reason: Text)
+
 pub type Cause =
   | player(Move)
   | acknowledged(Ticket)
@@ -17,8 +19,9 @@ pub type Cause =
   | close_of(Text)
   | delayed_close
   | room_for(Text)
+  | wait(WaitStage)
 
-// A late answer is recorded too, as a transition whose `from` and `to` are the same.
+// A late answer or a stage of a wait is recorded too, with the same state as `from` and `to`.
 pub data Transition { at: Duration, name: Text, from: State, to: State, cause: Cause }
 
 pub type Roster {
@@ -51,6 +54,12 @@ pub fn Roster.has_room(self) -> Bool {
 
   limit = @policy.max_apps else return true
   @apps.count((_, each) => each.state is not :closed) < limit
+}
+
+pub fn Roster.is_any_saving(self) -> Bool {
+  claim result == any name: Text { @state_of(name) is :saving(_) }
+
+  @apps.any((_, each) => each.state is :saving(_))
 }
 
 // The app that would have to be started for this move, if any.
@@ -116,6 +125,16 @@ pub fn Roster.apply(edit self, name: Text, event: Event, cause: Cause, now: Dura
   if to != from or is_first_answer {
     @transitions.push(Transition { at: now, name, from, to, cause })
   }
+}
+
+pub fn Roster.note_wait(edit self, name: Text, stage: WaitStage, now: Duration) {
+  claim @transitions
+    == old @transitions + [
+      Transition { at: now, name, from: @state_of(name), to: @state_of(name), cause: :wait(stage) },
+    ]
+
+  state = @state_of(name)
+  @transitions.push(Transition { at: now, name, from: state, to: state, cause: :wait(stage) })
 }
 
 // Returns the transitions since the last call, oldest first.

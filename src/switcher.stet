@@ -53,9 +53,21 @@ fn Screen.without(self, name: Str) -> Screen {
   }
 }
 
-pub type Switcher { pub readonly screen: Screen = Screen {}, pub readonly roster: Roster }
+// A launch or an overlay that's waiting for room.
+pub data Wait { name: Text, is_overlay: Bool }
+
+fn Wait.move(self) -> Move {
+  if @is_overlay { :overlay(@name) } else { :launch(@name) }
+}
+
+pub type Switcher {
+  pub readonly screen: Screen = Screen {},
+  pub readonly roster: Roster,
+  pub readonly waiting: Wait? = none,
+}
   // An app that's on the screen is running in its role, and so is neither saving nor frozen.
   claim every name: Text { @roster.state_of(name).role() == @screen.role_of(name) }
+  claim if @waiting is some(wait) { @roster.state_of(wait.name) is :closed }
   claim every method { @roster.policy == old @roster.policy }
   // Nothing but an answer gets an app recorded as saved, and nothing but the clock starts a turn.
   claim every method except [acknowledge] {
@@ -108,6 +120,13 @@ pub type Switcher { pub readonly screen: Screen = Screen {}, pub readonly roster
     every name: Text {
       not @roster.state_of(name).is_closing()
         or @roster.state_of(name) == (old @roster).state_of(name)
+    }
+  }
+  // Nor does a wait, and an app only opens by a move or at the end of its wait.
+  claim every method except [play] { @waiting is none or @waiting == old @waiting }
+  claim every method except [play, finish_wait] {
+    every name: Text {
+      (old @roster).state_of(name) is not :closed or @roster.state_of(name) is :closed
     }
   }
 
@@ -174,9 +193,69 @@ pub fn Switcher.play(edit self, move: Move, now: Duration) {
   claim if move is :home { succeeds and @screen == Screen {} }
   claim every name: Text { follows_the_screen(old @roster, @roster, name, @screen, now) }
 
-  if @roster.newcomer(move) is some(name) and not @roster.has_room() { fail Refusal.no_room(name) }
-  @screen = @screen.after(move)
+  // An app that doesn't fit waits if it may yet get room. Any earlier wait is called off.
+  claim if move is :launch(name) | :overlay(name) and not fits(old @roster, name) {
+    is_overlay = move is :overlay(_)
+    meanwhile = if is_overlay { Screen { front: old @screen.front } } else { Screen {} }
+    if meanwhile != old @screen or room.is_worth_waiting_for(old @roster) {
+      succeeds and @screen == meanwhile and @waiting == Wait { name, is_overlay }
+    } else {
+      fails
+    }
+  } else {
+    fails or @waiting is none
+  }
+
+  claim if move is :dismiss and old @waiting is some(wait) and wait.is_overlay {
+    succeeds and @screen == Screen { front: old @screen.front }
+  }
+
+  dismisses_wait = move is :dismiss and @waiting?.is_overlay == true
+  var screen = if dismisses_wait { Screen { front: @screen.front } } else { @screen.after(move) }
+  var waiting: Wait? = none
+  if @roster.newcomer(move) is some(name) and not @roster.has_room() {
+    screen = screen.without(name)
+    if screen == @screen and not room.is_worth_waiting_for(@roster) { fail Refusal.no_room(name) }
+    waiting = Wait { name, is_overlay: move is :overlay(_) }
+  }
+
+  if @waiting is some(wait) { @roster.note_wait(wait.name, :called_off(move), now) }
+  if waiting is some(wait) { @roster.note_wait(wait.name, :began(move), now) }
+  @waiting = waiting
+  @screen = screen
   arrange(edit @roster, @screen, :player(move), now)
+}
+
+// The waiting app, once there's room for it or an app to evict.
+pub fn Switcher.ready_to_start(self) -> Text? {
+  claim result == if room.can_be_made(@roster) { @waiting?.name } else { none }
+
+  wait = try @waiting
+  if room.can_be_made(@roster) { wait.name } else { none }
+}
+
+// The waiting app has started.
+pub fn Switcher.finish_wait(edit self, now: Duration) {
+  proved require @roster.is_up_to_date(now)
+  proved require @waiting is not none and @roster.has_room()
+
+  claim @waiting is none and @focus() == old @waiting?.name
+  claim every name: Text { follows_the_screen(old @roster, @roster, name, @screen, now) }
+
+  wait = @waiting.take() else panic("an app is waiting")
+  @roster.note_wait(wait.name, :done, now)
+  @screen = @screen.after(wait.move()) catch _ { panic("a closed app isn't in front") }
+  arrange(edit @roster, @screen, :player(wait.move()), now)
+}
+
+// The waiting app's program didn't start.
+pub fn Switcher.fail_wait(edit self, reason: Text, now: Duration) {
+  proved require @waiting is not none
+
+  claim @waiting is none and identical(@roster.apps, old @roster.apps)
+
+  wait = @waiting.take() else panic("an app is waiting")
+  @roster.note_wait(wait.name, :failed(reason), now)
 }
 
 spec fn frozen_as(outcome: Outcome, since: Duration) -> State { :frozen(Rest { outcome, since }) }
@@ -247,6 +326,9 @@ pub fn Switcher.tick(edit self, now: Duration) {
   // No app that's off the screen is left running past its time.
   claim @roster.is_up_to_date(now)
 
+  // A wait is given up as soon as it's hopeless, so room that comes later can't revive it.
+  claim @waiting == if room.is_worth_waiting_for(@roster) { old @waiting } else { none }
+
   names = @roster.apps.keys()
   for at, name in names {
     invariant every other: Text {
@@ -263,6 +345,11 @@ pub fn Switcher.tick(edit self, now: Duration) {
     }
 
     @roster.apply(name, :tick, :timer, now)
+  }
+
+  if @waiting is some(wait) and not room.is_worth_waiting_for(@roster) {
+    @roster.note_wait(wait.name, :given_up, now)
+    @waiting = none
   }
 }
 

@@ -1,6 +1,6 @@
 // The transitions, in words.
 import ./app { State, is_recorded_as }
-import ./roster { Cause, Ending, Move, Transition }
+import ./roster { Cause, Ending, Move, Transition, WaitStage }
 
 // Keeps the latest lines, so that a daemon that's left running doesn't fill the memory.
 pub type Timeline { capacity: Size, lines: Deque<Text> = Deque.of([]), dropped: Int = 0 }
@@ -72,6 +72,7 @@ fn reason_for(transition: Transition) -> Text {
     :acknowledged(ticket) if from == to => return "ignored a late answer to save {ticket}"
     :acknowledged(ticket) => return "answered save {ticket} in time"
     :work_changed => "its work ended"
+    :wait(stage) => return wait_text(stage)
     :timer => return timer_text(transition)
   }
 
@@ -91,6 +92,16 @@ fn move_text(move: Move) -> Text {
     :overlay(name) => "overlay {name}"
     :dismiss => "dismiss"
     :home => "home"
+  }
+}
+
+fn wait_text(stage: WaitStage) -> Text {
+  match stage {
+    :began(move) => "{move_text(move)} is waiting for room"
+    :done => "the wait is done"
+    :called_off(move) => "the wait is called off by {move_text(move)}"
+    :given_up => "the wait is given up, since no app is safe or saving"
+    :failed(reason) => "failed to start after its wait: {reason}"
   }
 }
 
