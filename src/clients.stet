@@ -2,6 +2,7 @@
 import conns
 import net
 import streams
+import tasks
 import unix
 import ./requests { Refused, Request }
 
@@ -21,16 +22,32 @@ pub type Clients {
   open: conns.Conns<ClientId> = conns.Conns<ClientId>.new(limits),
   // The clients whose commands haven't all arrived yet.
   unfinished: Map<ClientId, streams.LineReader> = Map(),
+  held: Deque<(ClientId, Request)> = Deque.of([]),  // the commands that `send_replies` came across
   last_id: ClientId = 0,
 }
 
 pub fn Clients.listen(socket: Path) -> Clients { Clients { listener: net.listen_at(socket) } }
 
 // Sends replies, and waits for something to read. Canceling it loses nothing.
-pub fn Clients.wait(edit self) { @open.wait_and_accept([@listener.id()]) }
+pub fn Clients.wait(edit self) {
+  if @held.is_empty() { @open.wait_and_accept([@listener.id()]) }
+}
+
+// Sends replies until it's canceled, and takes no new connections.
+pub fn Clients.send_replies(edit self) {
+  while not tasks.is_canceled() {
+    // Nothing is sent while any event is left.
+    while @read_request() is some(request) { @held.push_back(request) }
+    @open.wait()
+  }
+}
 
 // Each request has to be given to `answer` or `refuse`. If more are left, `wait` returns at once.
 pub fn Clients.next_request(edit self) -> (ClientId, Request)? {
+  @held.pop_front() else @read_request()
+}
+
+fn Clients.read_request(edit self) -> (ClientId, Request)? {
   while @open.next() is some(event) {
     match take event {
       :accepted(connection, _) => @admit(connection)

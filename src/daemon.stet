@@ -160,7 +160,7 @@ fn Daemon.time_to_sleep(self) -> Duration {
 fn Daemon.wait(edit self) {
   proved require @is_caught_up()
 
-  // If the last command left room for the waiting app, this only sends that command's reply.
+  // The last command may have left room for the waiting app.
   time = if @switcher.ready_to_start() is none { @time_to_sleep() } else { 0s }
   tasks.limit_waits(time, () => {
     tasks.cancel_when_with(edit @processes, () => @clients.wait(), (edit apps) => apps.wait())
@@ -308,10 +308,17 @@ fn Daemon.tend_apps(edit self) {
   }
 }
 
+// A waiting app may load right after the command that made room, whose reply still has to go out.
 fn Daemon.wait_for_apps(edit self) {
   proved require @is_caught_up()
 
-  tasks.limit_waits(@time_to_sleep(), () => @processes.wait())
+  tasks.limit_waits(@time_to_sleep(), () => {
+    tasks.cancel_when_with(
+      edit @processes,
+      () => @clients.send_replies(),
+      (edit apps) => apps.wait(),
+    )
+  })
 }
 
 // Returns the time for a command. A deadline may have passed since the time was last checked.

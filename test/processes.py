@@ -4,6 +4,7 @@ import contextlib
 import fcntl
 import itertools
 import os
+import random
 import signal
 import socket
 import subprocess
@@ -44,10 +45,14 @@ def connect():
     return connection
 
 
-def send(command):
+def exchange(command):
     with connect() as connection:
         connection.sendall(command.encode() + b"\n")
-        *lines, last = connection.makefile().read().splitlines()
+        return connection.makefile().read().splitlines()
+
+
+def send(command):
+    *lines, last = exchange(command)
     assert last == "ok", (command, last)
     return lines
 
@@ -300,6 +305,59 @@ def test_only_an_executable_file_gets_an_app_evicted():
             wait_for_state("game", "frozen/saved")
             assert subprocess.run([PROGRAM, "launch", name], capture_output=True).returncode == 1
             assert ("game" not in status()) == (name in ("empty", "orphan")), name
+
+
+def test_a_closed_or_evicted_app_is_all_gone():
+    install_with_outsider("stubborn")
+    for command in ["close stubborn", "launch game"]:
+        with daemon("--save-time 1m --max-apps 1"):
+            send("launch stubborn")
+            groups = groups_of("stubborn")
+            send(command)
+            wait_for(lambda: not any(map(kernel_states, groups)), "all its processes are gone")
+
+
+def test_a_kill_is_answered_before_the_waiting_app_has_loaded():
+    install("deaf", before="exec sleep 600")
+    signal.signal(signal.SIGIO, signal.SIG_IGN)
+    with daemon("--save-time 1m --max-apps 1"), connect() as other:
+        send("launch deaf")
+        with open("apps/game") as file:
+            fcntl.fcntl(file, fcntl.F_SETLEASE, fcntl.F_WRLCK)
+            send("launch game")
+            send("kill deaf")
+            other.sendall(b"status\n")
+            time.sleep(0.1)
+        assert other.makefile().readline() == "focus: game\n"
+
+
+def test_players_at_once_never_overfill_the_console():
+    def player(seed):
+        choose = random.Random(seed).choice
+        for _ in range(300):
+            verb = choose(["launch", "launch", "overlay", "close", "kill", "home", "dismiss"])
+            replies.extend(exchange(verb if verb in ("home", "dismiss") else f"{verb} {choose(names)}"))
+            time.sleep(choose([0, 0.02]))
+
+    # Each app takes one of two locks as it starts, and holds it until its last process is gone.
+    names, replies = ["a", "b", "c", "d"], []
+    for name in names:
+        install(name, before="""
+            exec 9> first.lock
+            flock -n 9 || { exec 9> second.lock; flock -n -E 99 9; }
+            if [ $? = 99 ]; then : > overfull; fi
+            setsid sleep 600 &""")
+    with daemon("--save-time 1m --max-apps 2"):
+        players = [threading.Thread(target=player, args=[seed]) for seed in range(3)]
+        for each in players:
+            each.start()
+        for each in players:
+            each.join()
+        assert len(replies) == 900 and not os.path.exists("overfull")
+
+        endings = [line for line in send("timeline") if "-> closed" in line and "  kill " not in line]
+        assert any("evicted" in line for line in endings)
+        assert all("frozen/saved -> closed" in line for line in endings)
 
 
 def test_no_app_outlives_the_daemon():
