@@ -37,7 +37,8 @@
   commands, and a signal to stop, wait until it has loaded or been given up on, after about 30 s.
 - An app that's ended is `closed` at once. A launch that needs its room or its name waits until its
   processes are gone, which counts as part of loading.
-- Once a waiting app has room it's loading, so it's too late to call the wait off.
+- Once a waiting app has room it's loading, so it's too late to call the wait off. Its file isn't
+  checked again before an app is evicted for it.
 - Launching an app that's already waiting calls that wait off, and begins another.
 - `dismiss` is accepted for a waiting overlay, though none is open. For a waiting launch it's refused.
 - When a wait ends without its app starting, the apps that left the screen for it don't come back.

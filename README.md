@@ -111,26 +111,34 @@ plain `timeout` take them out of it, and `timeout --foreground` doesn't.
 These are proved of the rules that the daemon calls, for any events at any times:
 - At most one app has the input focus, even in the middle of a switch.
 - An app is only recorded as saved if it answered its current save before the deadline, and such an
-  answer always counts. A miss stays on record until the app is back on the screen or exits.
-- A departing app has the whole save time, unless it answers, exits or is brought back.
+  answer always counts. A miss stays on record until the app is back on the screen or ends.
+- A departing app has the whole save time, unless it answers, exits, is killed or is brought back.
 - An app that's on the screen is never saving or frozen, and no answer, report of work or timer
   takes it off the screen.
 - A turn only starts after a whole rest, and is set to last exactly one allowance. It only ends
-  early if the app gives up that work, exits or is brought back.
+  early if the app gives up that work, ends or is brought back.
 - Nothing extends a turn or a save, and one that's overdue ends at the next check of the time.
 - Each change of state produces a record, and no change is recorded that didn't happen.
+- Neither `close` nor making room ends an app unless it's off the screen and made its latest save in
+  time. `kill` ends any app that's open. Ending an app sends no other off the screen.
+- No more apps are open than `--max-apps` allows, even in the middle of a switch. An app is only
+  evicted at that limit, and it's the first safe one in the order above.
+- A close or a wait that was called off or given up never takes effect later. A wait is given up at
+  the first check of the time that finds no room, and no app safe or saving.
 
 These are proved of the daemon around them:
-- The rules run with the times that were read from the command line.
+- The rules run with the times and the limit that were read from the command line.
 - They're only given answers that were read from that app, and the clock's latest reading, taken
   after the answers were read and any app was started.
-- The only moves that it makes are those read from a client, and going home after a signal to stop.
+- It only moves the screen, or closes, kills or evicts an app, for a client's command, for the app
+  that's waiting, or to go home after a signal to stop.
 - A save or a turn that's past its time is ended by the clock, before any move, report or exit.
 - Between any two commands, the daemon polls the apps' pipes and checks their times.
 - Before the daemon sleeps, each record has been carried out and added to the timeline, once and in
   order. The timeline only drops its oldest line, when it's full, and counts it.
 - An app is sent SIGSTOP just when it's recorded as frozen, and SIGCONT when it's thawed, unless it
   has exited. The signal is addressed to its whole group.
+- An app is only loaded after a check that the daemon is tracking fewer apps' processes than the limit.
 - A state is only labeled `frozen/saved` or `background/saved` if it's recorded as saved.
 - A button press only goes to the app that has the focus.
 
@@ -140,17 +148,21 @@ The proofs stop at the operating system, and at text. So these are only tested:
 - how long the daemon sleeps, that it keeps time while an app loads, and so when each signal really
   comes
 - that a name leads to the right process, and that the kernel stops its group
+- that an ended app's processes all die, that they're tracked until then, and that nothing more is
+  heard from them
+- that a name is an executable file before an app is evicted for it, and that a waiting app starts
+  as soon as it can
 - the socket, the notices, the rest of the timeline's and the status's text, and stopping the daemon
 
 The tests use a model, simulated apps and time, and real processes whose states are read from /proc.
-That the command line's times are at least 1ms is checked at run time.
+That the command line's times are at least 1ms, and its limit at least 1, is checked at run time.
 
 It isn't a sandbox. A process that leaves its app's group, or is sent SIGCONT by anything but the
 daemon, isn't held frozen. A turn or a save can overrun by as long as the daemon takes to wake, or
 to put one reply together. Giving up on an app that hasn't loaded in 30s can also hold it up for a
-few seconds.
+few seconds. A process that can't be killed stops counting toward `--max-apps` after about 10s.
 
 ## The code
-The rules are in src/app.stet (one app), src/roster.stet (all of them) and src/switcher.stet (the
-screen). src/daemon.stet joins them to the socket (src/clients.stet) and the processes
-(src/processes.stet).
+The rules are in src/app.stet (one app), src/roster.stet (all of them), src/room.stet (whom to
+evict) and src/switcher.stet (the screen, closing and waiting). src/daemon.stet joins them to the
+socket (src/clients.stet) and the processes (src/processes.stet).

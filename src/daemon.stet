@@ -34,11 +34,15 @@ fn Daemon.new(socket: Path, apps_folder: Path, policy: Policy) -> Daemon {
   }
 }
 
-// It's the clock's latest reading, which came after any reports were read or any app was started.
+// It's the clock's latest reading, taken by a function that reads no reports and starts no app.
 spec fn is_the_time(now: Duration) -> Bool {
   last Daemon.now returned now
-    and after Processes.take_reports returned _ { Daemon.now called }
-    and after Processes.add returned _ { Daemon.now called }
+    and Processes.take_reports never called
+    and Processes.add never called
+}
+
+spec fn is_the_time_after_reports(now: Duration) -> Bool {
+  last Daemon.now returned now and after Processes.take_reports returned _ { Daemon.now called }
 }
 
 spec fn was_reported(name: Text, report: Report) -> Bool {
@@ -49,43 +53,41 @@ spec fn was_requested(request: Request) -> Bool {
   last Clients.next_request returned found and found is some((_, latest)) and latest == request
 }
 
+spec fn was_asked_to_show(name: Text) -> Bool {
+  was_requested(:play(:launch(name))) or was_requested(:play(:overlay(name)))
+}
+
 // The apps have been sent their notices and listened to, and their times have been checked.
-spec fn has_tended_apps() -> Bool { Processes.wait called and Daemon.handle_reports called }
+spec fn has_tended_apps() -> Bool { Daemon.wait called and Daemon.handle_reports called }
 
 // Runs until a signal has come and the apps on the screen have had their time to save.
 pub fn serve(socket: Path, apps_folder: Path, policy: Policy, signals: sockets.SignalQueue) {
   claim before Switcher.new(given) { given == policy }
 
-  // The rules are only given what an app really reported, and the real time.
-  claim before Switcher.acknowledge(_, name, ticket, now) {
-    was_reported(name, :saved(ticket)) and is_the_time(now)
-  }
+  // Each event has one way to the rules, which claims that it's real and comes with the real time.
+  claim never uses Switcher.acknowledge except [Daemon.handle_reports]
+  claim never uses Switcher.declare except [Daemon.handle_reports]
+  claim never uses Switcher.note_exit except [Daemon.handle_reports]
+  claim never uses Switcher.tick except [Daemon.handle_reports, Daemon.check_time]
+  claim never uses Switcher.play except [Daemon.switch]
+  claim never uses Switcher.close except [Daemon.close]
+  claim never uses Switcher.kill except [Daemon.kill]
+  claim never uses Switcher.make_room except [Daemon.make_room]
+  claim never uses Switcher.finish_wait except [Daemon.start_waiting_app]
+  claim never uses Switcher.fail_wait except [Daemon.start_waiting_app]
 
-  claim before Switcher.declare(_, name, work, now) {
-    was_reported(name, :work(work)) and is_the_time(now)
-  }
-
-  claim before Switcher.note_exit(_, name, ending, now) {
-    was_reported(name, :exited(ending)) and is_the_time(now)
-  }
-
-  claim before Switcher.tick(_, now) { is_the_time(now) }
-  claim before Switcher.make_room(_, _, now) { is_the_time(now) }
-  claim before Switcher.finish_wait(_, now) { is_the_time(now) }
-  claim before Switcher.play(_, _, now) { is_the_time(now) }
-
-  // The screen only moves as the latest command says, or to go home after a signal to stop.
-  claim before Switcher.play(_, move, _) {
-    was_requested(:play(move)) or (move is :home and sockets.SignalQueue.next returned some(_))
-  }
-
-  claim before Switcher.close(_, name, now) { was_requested(:close(name)) and is_the_time(now) }
-  claim before Switcher.kill(_, name, now) { was_requested(:kill(name)) and is_the_time(now) }
+  // It only acts on a command, for a waiting app, or to go home after a signal to stop.
+  claim never uses Daemon.switch except [Daemon.handle_request, Daemon.begin_stopping]
+  claim never uses Daemon.close except [Daemon.handle_request]
+  claim never uses Daemon.kill except [Daemon.handle_request]
+  claim never uses Daemon.make_room except [Daemon.handle_request, Daemon.start_waiting_app]
+  claim never uses Daemon.start except [Daemon.handle_request, Daemon.start_waiting_app]
+  claim before Daemon.begin_stopping(_) { sockets.SignalQueue.next returned some(_) }
 
   // However many commands are waiting, the apps are attended to between any two.
-  claim before Daemon.respond(_, _) {
-    after Daemon.respond returned _ { has_tended_apps() }
-      and after Daemon.respond failed _ { has_tended_apps() }
+  claim never uses Daemon.respond except [Daemon.handle_request]
+  claim before Daemon.handle_request(_) {
+    after Daemon.handle_request returned _ { has_tended_apps() }
   }
 
   // Nothing else waits for a program to load.
@@ -128,6 +130,9 @@ pub fn serve(socket: Path, apps_folder: Path, policy: Policy, signals: sockets.S
 spec fn Daemon.is_caught_up(self) -> Bool { @switcher.roster.transitions.is_empty() }
 
 fn Daemon.begin_stopping(edit self) {
+  claim before Daemon.switch(_, move) { move is :home }
+  claim @is_caught_up()
+
   @is_stopping = true
   @switch(:home) catch _ { panic("going home is never refused") }
 }
@@ -160,6 +165,8 @@ fn Daemon.time_to_sleep(self) -> Duration {
 fn Daemon.wait(edit self) {
   proved require @is_caught_up()
 
+  claim Processes.wait called
+
   // The last command may have left room for the waiting app.
   time = if @switcher.ready_to_start() is none { @time_to_sleep() } else { 0s }
   tasks.limit_waits(time, () => {
@@ -167,10 +174,35 @@ fn Daemon.wait(edit self) {
   })
 }
 
+// Once there's room for an app, nothing takes that room or ends its wait while it loads.
+spec fn keeps_the_room(was: Switcher, switcher: Switcher) -> Bool {
+  switcher.roster.policy == was.roster.policy
+    and if was.roster.has_room() {
+      switcher.roster.has_room() and switcher.waiting == was.waiting
+    }
+}
+
 fn Daemon.handle_reports(edit self) {
+  // The rules are only given what an app really reported, and the real time.
+  claim before Switcher.acknowledge(_, name, ticket, now) {
+    was_reported(name, :saved(ticket)) and is_the_time_after_reports(now)
+  }
+
+  claim before Switcher.declare(_, name, work, now) {
+    was_reported(name, :work(work)) and is_the_time_after_reports(now)
+  }
+
+  claim before Switcher.note_exit(_, name, ending, now) {
+    was_reported(name, :exited(ending)) and is_the_time_after_reports(now)
+  }
+
+  claim before Switcher.tick(_, now) { is_the_time_after_reports(now) }
+  claim never uses Processes.add
+
   // However much the apps have to say, their time is checked.
   claim Switcher.tick called
   claim @is_caught_up()
+  claim keeps_the_room(old @switcher, @switcher)
 
   // The clock is read second, so that an answer never counts from before it was read.
   reports = @processes.take_reports()
@@ -178,6 +210,7 @@ fn Daemon.handle_reports(edit self) {
   @switcher.tick(now)
   for (name, report) in reports {
     invariant @switcher.roster.is_up_to_date(now)
+    invariant keeps_the_room(old @switcher, @switcher)
 
     match report {
       :saved(ticket) => @switcher.acknowledge(name, ticket, now)
@@ -192,6 +225,14 @@ fn Daemon.handle_reports(edit self) {
 // Each round serves one command, so that a burst of them doesn't hold up the apps.
 fn Daemon.handle_request(edit self) {
   claim if (old self).is_caught_up() { @is_caught_up() }
+  claim Daemon.respond.calls.size <= 1
+
+  // It only does what the command says.
+  claim before Daemon.switch(_, move) { was_requested(:play(move)) }
+  claim before Daemon.close(_, name) { was_requested(:close(name)) }
+  claim before Daemon.kill(_, name) { was_requested(:kill(name)) }
+  claim before Daemon.make_room(_, name) { was_asked_to_show(name) }
+  claim before Daemon.start(_, name) { was_asked_to_show(name) }
 
   (client, request) = @clients.next_request() else return
   lines = @respond(request) catch e {
@@ -225,6 +266,8 @@ fn Daemon.refuse_if_stopping(self) {
 }
 
 fn Daemon.close(edit self, name: Text) {
+  claim before Switcher.close(_, given, now) { given == name and is_the_time(now) }
+
   @refuse_if_stopping()
   now = @check_time()
   @switcher.close(name, now)
@@ -232,6 +275,8 @@ fn Daemon.close(edit self, name: Text) {
 }
 
 fn Daemon.kill(edit self, name: Text) {
+  claim before Switcher.kill(_, given, now) { given == name and is_the_time(now) }
+
   @refuse_if_stopping()
   now = @check_time()
   @switcher.kill(name, now)
@@ -256,6 +301,20 @@ fn Daemon.play(edit self, move: Move) {
 fn Daemon.start_waiting_app(edit self) {
   claim if (old self).is_caught_up() { @is_caught_up() }
 
+  // Nothing is evicted or started for a wait that's over.
+  claim before Daemon.make_room(_, given) { given == old @switcher.waiting?.name }
+  claim before Daemon.start(_, given) { given == old @switcher.waiting?.name }
+
+  claim before Switcher.finish_wait(_, now) {
+    Daemon.start returned _
+      and after Daemon.start returned _ { Daemon.now called }
+      and last Daemon.now returned now
+  }
+
+  claim before Switcher.fail_wait(_, _, now) {
+    Daemon.start failed _ and last Daemon.now returned now
+  }
+
   name = @switcher.ready_to_start() else return
   @make_room(name)
   @start(name) catch failure {
@@ -278,6 +337,8 @@ fn Daemon.check_program(edit self, name: Text) {
 }
 
 fn Daemon.make_room(edit self, newcomer: Text) {
+  claim before Switcher.make_room(_, given, now) { given == newcomer and is_the_time(now) }
+
   now = @check_time()
   @switcher.make_room(newcomer, now)
   @carry_out()
@@ -288,10 +349,22 @@ fn Daemon.start(edit self, name: Text) {
   // An answer that came meanwhile gets to the rules before the move does.
   claim after Processes.wait returned _ { Daemon.handle_reports called }
   claim @is_caught_up()
+  claim keeps_the_room(old @switcher, @switcher)
 
-  while not @processes.can_add(name, @switcher.roster.policy.max_apps) {
-    @wait_for_apps()
+  // It only loads once the apps that were ended to make way for it are really gone.
+  claim before processes.load(_, loaded) {
+    last Processes.can_add(_, asked, limit) returned true
+      and asked == loaded
+      and limit == old @switcher.roster.policy.max_apps
+      and Processes.add never called
+  }
+
+  loop {
+    invariant keeps_the_room(old @switcher, @switcher)
+
     @handle_reports()
+    if @processes.can_add(name, @switcher.roster.policy.max_apps) { break }
+    @wait_for_apps()
   }
 
   folder = copy @apps_folder
@@ -303,6 +376,8 @@ fn Daemon.start(edit self, name: Text) {
 // Runs until it's canceled, and leaves the reports that its last wait found for the caller.
 fn Daemon.tend_apps(edit self) {
   while not tasks.is_canceled() {
+    invariant keeps_the_room(old @switcher, @switcher)
+
     @handle_reports()
     @wait_for_apps()
   }
@@ -323,6 +398,8 @@ fn Daemon.wait_for_apps(edit self) {
 
 // Returns the time for a command. A deadline may have passed since the time was last checked.
 fn Daemon.check_time(edit self) -> Duration {
+  claim before Switcher.tick(_, now) { is_the_time(now) }
+
   now = @now()
   @switcher.tick(now)
   @carry_out()
@@ -330,6 +407,8 @@ fn Daemon.check_time(edit self) -> Duration {
 }
 
 fn Daemon.switch(edit self, move: Move) {
+  claim before Switcher.play(_, given, now) { given == move and is_the_time(now) }
+
   now = @check_time()
   @switcher.play(move, now)
   @carry_out()

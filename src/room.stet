@@ -10,6 +10,11 @@ pub fn can_be_made(roster: Roster) -> Bool {
 }
 
 pub fn is_worth_waiting_for(roster: Roster) -> Bool {
+  claim result
+    == (roster.has_room() or any name: Text {
+      roster.state_of(name) is :saving(_) or is_recorded_as(roster.state_of(name), :saved)
+    })
+
   can_be_made(roster) or roster.is_any_saving()
 }
 

@@ -100,6 +100,9 @@ pub fn Roster.apply(edit self, name: Text, event: Event, cause: Cause, now: Dura
     else => (old self).state_of(name).role()
   }
 
+  claim open_count(@apps) + Int(@state_of(name) is :closed)
+    == open_count(old @apps) + Int((old self).state_of(name) is :closed)
+
   // Each change is recorded, once and as it happened, and no earlier record is lost.
   claim @transitions.size >= old @transitions.size
     and @transitions[..old @transitions.size] == old @transitions

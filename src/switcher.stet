@@ -3,7 +3,7 @@ import ./app {
   Outcome, Policy, Rest, Role, State, Ticket, Turn, Work, is_overdue, is_recorded_as, with_close,
 }
 import ./room
-import ./roster { Cause, Ending, Move, Roster, Transition }
+import ./roster { Cause, Ending, Move, Roster, Transition, open_count }
 
 // With neither an app in front nor an overlay, it's the home screen.
 pub data Screen { front: Text? = none, overlay: Text? = none }
@@ -122,8 +122,13 @@ pub type Switcher {
         or @roster.state_of(name) == (old @roster).state_of(name)
     }
   }
-  // Nor does a wait, and an app only opens by a move or at the end of its wait.
+  // Nor does a wait, which lasts until a move, the clock or its app's start ends it.
   claim every method except [play] { @waiting is none or @waiting == old @waiting }
+  claim every method except [play, tick, finish_wait, fail_wait] { @waiting == old @waiting }
+  // An app only opens by a move, or at the end of its wait.
+  claim every method except [play, finish_wait] {
+    open_count(@roster.apps) <= open_count(old @roster.apps)
+  }
   claim every method except [play, finish_wait] {
     every name: Text {
       (old @roster).state_of(name) is not :closed or @roster.state_of(name) is :closed
@@ -239,7 +244,15 @@ pub fn Switcher.finish_wait(edit self, now: Duration) {
   proved require @roster.is_up_to_date(now)
   proved require @waiting is not none and @roster.has_room()
 
-  claim @waiting is none and @focus() == old @waiting?.name
+  claim @waiting is none
+  claim old @waiting is some(wait)
+    and @screen
+      == if wait.is_overlay {
+        Screen { front: old @screen.front, overlay: wait.name }
+      } else {
+        Screen { front: wait.name }
+      }
+
   claim every name: Text { follows_the_screen(old @roster, @roster, name, @screen, now) }
 
   wait = @waiting.take() else panic("an app is waiting")
@@ -336,6 +349,7 @@ pub fn Switcher.tick(edit self, now: Duration) {
     }
 
     invariant keeps_the_terms(old @roster, @roster)
+    invariant open_count(@roster.apps) == open_count(old @roster.apps)
     invariant every other: Text {
       if names[at..].has(other) {
         @roster.state_of(other) == (old @roster).state_of(other)
@@ -472,6 +486,18 @@ spec fn keeps_the_terms(was: Roster, apps: Roster) -> Bool {
 fn arrange(edit apps: Roster, screen: Screen, cause: Cause, now: Duration) {
   proved require apps.is_up_to_date(now)
 
+  // Only the app that gets the focus may be new, and only if there's room for it.
+  proved require if (screen.overlay else screen.front) is some(top) { fits(apps, top) }
+  proved require if screen.overlay is not none and screen.front is some(front) {
+    apps.state_of(front) is not :closed
+  }
+
+  claim if (screen.overlay else screen.front) is some(top) and (old apps).state_of(top) is :closed {
+    open_count(apps.apps) == open_count(old apps.apps) + 1
+  } else {
+    open_count(apps.apps) == open_count(old apps.apps)
+  }
+
   claim every name: Text { follows_the_screen(old apps, apps, name, screen, now) }
   claim keeps_the_terms(old apps, apps)
 
@@ -484,6 +510,7 @@ fn arrange(edit apps: Roster, screen: Screen, cause: Cause, now: Duration) {
     }
 
     invariant apps.is_up_to_date(now)
+    invariant open_count(apps.apps) == open_count(old apps.apps)
     invariant keeps_the_terms(old apps, apps)
     invariant every other: Text {
       if screen.role_of(other) is not none or names[at..].has(other) {
