@@ -1,9 +1,9 @@
 # Notes
 
 ## Open questions
-- **What if an ended app's process can't be killed,** as when it's stuck in a disk call or has become
-  another user? Here a launch that needs its room or its name waits for about 10 s, and then takes it
-  for gone. That's the one exception to rule 8. Otherwise it would hold its room indefinitely.
+- **What if too few apps are safe for `limit N` to get down to N?** Evicting any other would break
+  rule 7, and replying `ok` with more than N open would break rule 8. So here it's refused, and no app
+  is evicted. That's so even if a save that's under way would soon allow it. Should it wait for that?
 
 ## Rules that must always hold
 1. Two apps never hold the input focus at once, not even in the middle of a switch.
@@ -15,10 +15,15 @@
 5. An app that has left the screen can't keep its process group running by ignoring the daemon. This
    doesn't hold a process that has left that group, or one that something else sends SIGCONT.
 6. Every transition is in the timeline, including those that I cut short by switching again.
-7. Neither `close` nor making room ever costs me progress: each only ends an app that's off the
-   screen and made its latest save in time.
-8. With `--max-apps N`, no more than N apps ever have processes, even in the middle of a switch.
+7. Neither `close`, making room nor lowering the limit ever costs me progress: each only ends an app
+   that's off the screen and made its latest save in time.
+8. While the limit is N, no more than N apps ever have processes, even in the middle of a switch. That
+   holds from the start for `--max-apps N`, and from the reply `ok` for `limit N`. The one exception
+   is an ended app's process that can't be killed, which is taken for gone after about 10 s.
 9. A close or a wait that was called off or given up never takes effect later.
+10. Changing the limit never evicts more apps than it has to.
+11. When the limit changes, an app that stays open keeps its save deadline, its turn or its rest
+    exactly as it was.
 
 ## Other rules
 - "Saved" is about the save that an app was asked for as it left the screen. A later turn neither
@@ -37,6 +42,9 @@
   commands, and a signal to stop, wait until it has loaded or been given up on, after about 30 s.
 - An app that's ended is `closed` at once. A launch that needs its room or its name waits until its
   processes are gone, which counts as part of loading.
+- The reply to `limit N` waits until at most N apps have processes. Other commands and a signal to
+  stop wait with it, and saves and turns keep their times.
+- An app with a delayed close counts as open, so a lower limit may evict another while it saves.
 - Once a waiting app has room it's loading, so it's too late to call the wait off. Its file isn't
   checked again before an app is evicted for it.
 - Launching an app that's already waiting calls that wait off, and begins another.
