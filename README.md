@@ -41,6 +41,7 @@ The timeline has the seconds since the daemon started, the app, the transition a
 | `close APP` | Ends an app once it has saved |
 | `kill APP` | Ends an app at once, whether or not it has saved |
 | `input BUTTON` | Sends a word to the app that has the focus |
+| `limit` | Prints `limit: N` or `limit: none`, for how many apps may be open |
 | `status`, `timeline` | Show each app's state and process ID, or the transitions |
 
 The socket is ./switcher.sock, unless you pass `--socket PATH`. The exit code is 1 if a command is

@@ -6,6 +6,10 @@ pub type Ticket = Int
 
 pub type AppLimit = Int where it >= 1, "has to be at least 1"
 
+pub fn limit_text(limit: AppLimit?) -> Text {
+  if limit is some(most) { "{most}" } else { "none" }
+}
+
 pub data Policy {
   save_time: Duration,
   music_turn: Duration,

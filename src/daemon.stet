@@ -2,7 +2,7 @@
 import children
 import sockets
 import tasks
-import ./app { Policy }
+import ./app { Policy, limit_text }
 import ./clients { Clients }
 import ./processes { CannotStart, Processes, Report }
 import ./requests { Refused, Request }
@@ -254,6 +254,7 @@ fn Daemon.respond(edit self, request: Request) -> Text {
     :close(name) => @close(name)
     :kill(name) => @kill(name)
     :input(button) => @send_input(button)
+    :show_limit => return "limit: {limit_text(@switcher.roster.policy.max_apps)}\n"
     :status => return @status()
     :timeline => return @timeline.text()
   }

@@ -27,6 +27,7 @@ type Action =
   | close(app: Text)     // end an app once it has saved
   | kill(app: Text)      // end an app at once, whether or not it has saved
   | input(button: Text)  // send a button press to the app that has the focus
+  | limit                // show how many apps may be open at once
   | status               // show each app's state
   | timeline             // show each transition so far
 
@@ -105,6 +106,7 @@ fn main() -> u8 {
     :close(name) => send(socket, "close {name}")
     :kill(name) => send(socket, "kill {name}")
     :input(button) => send(socket, "input {button}")
+    :limit => send(socket, "limit")
     :status => send(socket, "status")
     :timeline => send(socket, "timeline")
   }

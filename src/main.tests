@@ -656,3 +656,11 @@ test "a waiting app that fails to start isn't tried again" {
     expect story().ends_with("menu closed failed to start after its wait: it isn't a program")
   })
 }
+
+test "limit alone prints the limit, and changes nothing" {
+  (options, stdout) = each(("", "limit: none\n"), ("--max-apps 3", "limit: 3\n"))
+  with_daemon(options, _ => {
+    expect run_command("limit") == CommandResult { stdout }
+    expect exchange("limit\n") == "{stdout}ok\n" and story() == ""
+  })
+}

@@ -2,15 +2,22 @@
 // of which is "ok" or begins with "error: ".
 import ./roster { Move }
 
-pub type Request = play(Move) | close(Text) | kill(Text) | input(Text) | status | timeline
+pub type Request =
+  | play(Move)
+  | close(Text)
+  | kill(Text)
+  | input(Text)
+  | show_limit
+  | status
+  | timeline
 
 pub data Refused { reason: Text }
 
 pub const success = "ok"
 pub const error_prefix = "error: "
 
-const commands =
-  "launch APP, overlay APP, dismiss, home, close APP, kill APP, input BUTTON, status or timeline"
+const commands = "launch APP, overlay APP, dismiss, home, close APP, kill APP, input BUTTON, "
+  + "limit, status or timeline"
 
 const name_bytes = ascii_set_where(c => c is 'a'..='z' | 'A'..='Z' | '0'..='9' | '-' | '_' | '.')
 
@@ -24,6 +31,7 @@ pub fn parse(line: [u8]) -> Request {
     ["close", name] => :close(checked_name(name))
     ["kill", name] => :kill(checked_name(name))
     ["input", button] => :input(button)
+    ["limit"] => :show_limit
     ["status"] => :status
     ["timeline"] => :timeline
     else => fail Refused { reason: "expected {commands}" }

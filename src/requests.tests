@@ -6,6 +6,7 @@ test parse {
   "close game"       => :close("game")
   "kill game"        => :kill("game")
   "input A"          => :input("A")
+  "limit"            => :show_limit
   "status"           => :status
   "timeline"         => :timeline
 }
