@@ -7,6 +7,7 @@ import ./timeline
 
 type Who = a | b | c | d
 type Few = Int where 0 <= it <= 8
+type SmallLimit = Int where 1 <= it <= 4
 
 type Step =
   | launch(Who)
@@ -18,6 +19,8 @@ type Step =
   | crash(Who)
   | close(Who)
   | kill(Who)
+  | limit(SmallLimit)
+  | lift_limit
   | pass(Few)
 
 const beat = 500ms
@@ -114,6 +117,7 @@ fn model_step(edit apps: [ModelApp], step: Step) -> Bool {
       if apps[Int(who)].label == "closed" { return false }
       apps[Int(who)].end()
     }
+    :limit(_) | :lift_limit => {}
     :pass(beats) => for _ in 0..beats {
       for edit each in apps {
         each.beats_left -= 1
@@ -134,9 +138,13 @@ fn model_step(edit apps: [ModelApp], step: Step) -> Bool {
 
 data Model { apps: List<ModelApp>, limit: AppLimit?, waiting: Step? = none }
 
+fn Model.count_open(self) -> Int { @apps.count(each => each.label != "closed") }
+
 // Returns false if there's no room and no app is safe.
-fn Model.find_room(edit self) -> Bool {
-  if @apps.count(each => each.label != "closed") != @limit { return true }
+fn Model.find_room(edit self) -> Bool { @count_open() != @limit or @evict() }
+
+// Returns false if no app is safe.
+fn Model.evict(edit self) -> Bool {
   var places = List.filled_by(@apps.size, at => at).filter(at => @apps[at].is_safe())
   if places.any(at => @apps[at].work is none) { places.retain(at => @apps[at].work is none) }
   longest = places.map(at => @apps[at].beats_away).max() else return false
@@ -155,6 +163,15 @@ fn Model.take_step(edit self, step: Step) -> Bool {
     @waiting = step
   } else if step is :dismiss and @waiting is some(:overlay(_)) {
     @waiting = none
+  } else if step is :limit(most) {
+    var trial = Model { ..self, limit: most }
+    while trial.count_open() > most {
+      if not trial.evict() { return false }
+    }
+
+    self = trial
+  } else if step is :lift_limit {
+    @limit = none
   } else {
     if not model_step(edit @apps, step) { return false }
     if step is :launch(_) | :overlay(_) | :home { @waiting = none }
@@ -193,6 +210,8 @@ fn real_step(edit real: Switcher, edit now: Duration, step: Step, model: [ModelA
     :crash(who) => real.note_exit(who.name, :code(1), now)
     :close(who) => real.close(who.name, now)
     :kill(who) => real.kill(who.name, now)
+    :limit(most) => real.set_limit(most, now)
+    :lift_limit => real.set_limit(none, now)
     :pass(beats) => {
       end = now + beat * beats
       while real.next_due() is some(due) and due <= end { real.tick(due) }
@@ -218,16 +237,21 @@ test "the switcher agrees with the model, and its transitions tell the whole sto
   // Random steps seldom get as far as a turn, so most sessions begin with apps that have work.
   opening: List<Step> = [:launch(:a), :declare(:a, :music), :launch(:b), :declare(:b, :download)]
   for step in (if steps.size % 4 == 0 { steps } else { opening + steps }) {
+    old_limit = copy model.limit
     var is_accepted = true
     real_step(edit real, edit now, step, model.apps) catch _ { is_accepted = false }
     expect is_accepted == model.take_step(step)
     expect real.waiting?.name == model.waiting_name()
+    expect real.roster.policy.max_apps == model.limit
 
     for transition in real.take_transitions() {
       expect transition.from == (replayed.get(transition.name) else State.closed)
       replayed[transition.name] = transition.to
       expect replayed.count((_, state) => state.has_focus()) <= 1
-      if limit is some(most) {
+
+      // A lower limit holds from when its evictions are done.
+      in_force = if transition.cause is :lower_limit(_) { old_limit } else { model.limit }
+      if in_force is some(most) {
         expect replayed.count((_, state) => state is not :closed) <= most
       }
 

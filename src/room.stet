@@ -1,5 +1,5 @@
 // Whether room can be made for another app, and which one to evict for it.
-import ./app { App, is_recorded_as }
+import ./app { App, AppLimit, is_recorded_as }
 import ./roster { Roster }
 
 pub fn can_be_made(roster: Roster) -> Bool {
@@ -16,6 +16,11 @@ pub fn is_worth_waiting_for(roster: Roster) -> Bool {
     })
 
   can_be_made(roster) or roster.is_any_saving()
+}
+
+// Whether evicting every safe app would leave no more than this many open.
+pub fn can_shrink_to(roster: Roster, limit: AppLimit) -> Bool {
+  roster.apps.count((_, each) => each.state is not :closed and not each.state.is_safe()) <= limit
 }
 
 // Apps without work go first, then the one that left the screen longest ago, then by name.

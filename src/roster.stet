@@ -1,6 +1,6 @@
 // All the apps, and a record of each transition. Apps change one at a time, so the rule about the
 // focus holds in the middle of a switch too.
-import ./app { App, Event, Policy, State, Ticket, Work, is_overdue }
+import ./app { App, AppLimit, Event, Policy, State, Ticket, Work, is_overdue }
 
 // How the player can change the screen.
 pub type Move = launch(Text) | overlay(Text) | dismiss | home
@@ -19,6 +19,7 @@ pub type Cause =
   | close_of(Text)
   | delayed_close
   | room_for(Text)
+  | lower_limit(AppLimit)
   | wait(WaitStage)
 
 // A late answer or a stage of a wait is recorded too, with the same state as `from` and `to`.
@@ -49,11 +50,23 @@ pub spec fn open_count(apps: Map<Text, App>) -> Int {
   apps.values().count(each => each.state is not :closed)
 }
 
+pub fn Roster.count_open(self) -> Int {
+  claim result == open_count(@apps)
+
+  @apps.count((_, each) => each.state is not :closed)
+}
+
 pub fn Roster.has_room(self) -> Bool {
   claim result == if @policy.max_apps is some(limit) { open_count(@apps) < limit } else { true }
 
   limit = @policy.max_apps else return true
-  @apps.count((_, each) => each.state is not :closed) < limit
+  @count_open() < limit
+}
+
+pub fn Roster.set_limit(edit self, limit: AppLimit?) {
+  proved require if limit is some(most) { open_count(@apps) <= most }
+
+  @policy.max_apps = limit
 }
 
 pub fn Roster.is_any_saving(self) -> Bool {

@@ -1,6 +1,7 @@
 // What's on the screen, and how the player's moves change it.
 import ./app {
-  Outcome, Policy, Rest, Role, State, Ticket, Turn, Work, is_overdue, is_recorded_as, with_close,
+  AppLimit, Outcome, Policy, Rest, Role, State, Ticket, Turn, Work, is_overdue, is_recorded_as,
+  with_close,
 }
 import ./room
 import ./roster { Cause, Ending, Move, Roster, Transition, open_count }
@@ -20,6 +21,7 @@ pub type Refusal =
   | not_running(Text)
   | not_saved(Text)
   | no_room(Text)
+  | too_few_safe(AppLimit)
 
 pub fn Refusal.message(self) -> Text {
   match self {
@@ -28,6 +30,7 @@ pub fn Refusal.message(self) -> Text {
     :not_running(name) => "{name} isn't running"
     :not_saved(name) => "{name} hasn't saved"
     :no_room(name) => "no room for {name}"
+    :too_few_safe(limit) => "too few apps are safe to evict for a limit of {limit}"
   }
 }
 
@@ -68,7 +71,7 @@ pub type Switcher {
   // An app that's on the screen is running in its role, and so is neither saving nor frozen.
   claim every name: Text { @roster.state_of(name).role() == @screen.role_of(name) }
   claim if @waiting is some(wait) { @roster.state_of(wait.name) is :closed }
-  claim every method { @roster.policy == old @roster.policy }
+  claim every method except [set_limit] { @roster.policy == old @roster.policy }
   // Nothing but an answer gets an app recorded as saved, and nothing but the clock starts a turn.
   claim every method except [acknowledge] {
     every name: Text {
@@ -448,6 +451,21 @@ pub fn Switcher.make_room(edit self, newcomer: Text, now: Duration) {
   if not @roster.has_room() and room.choose_victim(@roster) is some(victim) {
     @roster.apply(victim, :exited, :room_for(newcomer), now)
   }
+}
+
+// Evicts the apps that don't fit, unless too few are safe, when it changes nothing.
+pub fn Switcher.set_limit(edit self, limit: AppLimit?, now: Duration) {
+  proved require @roster.is_up_to_date(now)
+
+  if limit is some(most) {
+    if not room.can_shrink_to(@roster, most) { fail Refusal.too_few_safe(most) }
+    while @roster.count_open() > most {
+      victim = room.choose_victim(@roster) else panic("enough apps are safe")
+      @roster.apply(victim, :exited, :lower_limit(most), now)
+    }
+  }
+
+  @roster.set_limit(limit)
 }
 
 // If an overlay ends, the app under it gets the focus back.

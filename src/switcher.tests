@@ -69,3 +69,33 @@ test "when one of two apps on the screen exits, the other has the focus" {
   switcher.note_exit(gone, :code(1), 1s)
   expect switcher.roster.state_of(gone) is :closed and switcher.roster.state_of(left).has_focus()
 }
+
+// At 3.5s, a is having a turn, b and c are frozen, d missed its save, e is saving and f is in
+// front.
+fn with_every_state() -> Switcher {
+  var switcher = after_moves([:launch("d"), :launch("c"), :launch("a"), :launch("b")])
+  switcher.declare("a", :music, 0s)
+  switcher.acknowledge("a", 1, 0s)
+  switcher.play(:launch("e"), 1s)
+  for name in ["b", "c"] { switcher.acknowledge(name, 1, 1s) }
+  switcher.tick(3s)
+  switcher.play(:launch("f"), 3s)
+  _ = switcher.take_transitions()
+  switcher
+}
+
+test "a new limit evicts just enough safe apps, in order, and leaves the rest as they were" {
+  (limit, evicted) = each((7, ""), (6, ""), (5, "c"), (4, "c b"), (3, "c b a"))
+  var switcher = with_every_state()
+  switcher.set_limit(limit, 3.5s)
+  expect switcher.changed_apps() == evicted
+  for name, was in with_every_state().roster.apps {
+    expect evicted.contains(name) or switcher.roster.apps[name] == was
+  }
+}
+
+test "a limit that the safe apps can't meet evicts none of them" {
+  var switcher = with_every_state()
+  expect switcher.set_limit(each(1, 2), 3.5s) fails :too_few_safe(_)
+  expect switcher == with_every_state()
+}

@@ -68,6 +68,7 @@ fn reason_for(transition: Transition) -> Text {
     }
     :close_of(name) => "close {name}"
     :room_for(name) => "evicted to make room for {name}"
+    :lower_limit(limit) => "evicted to lower the limit to {limit}"
     :delayed_close => return "close {transition.name} is done"
     :acknowledged(ticket) if from == to => return "ignored a late answer to save {ticket}"
     :acknowledged(ticket) => return "answered save {ticket} in time"
