@@ -41,7 +41,8 @@ The timeline has the seconds since the daemon started, the app, the transition a
 | `close APP` | Ends an app once it has saved |
 | `kill APP` | Ends an app at once, whether or not it has saved |
 | `input BUTTON` | Sends a word to the app that has the focus |
-| `limit` | Prints `limit: N` or `limit: none`, for how many apps may be open |
+| `limit N`, `limit none` | Sets or lifts the limit on how many apps are open |
+| `limit` | Prints `limit: N` or `limit: none` |
 | `status`, `timeline` | Show each app's state and process ID, or the transitions |
 
 The socket is ./switcher.sock, unless you pass `--socket PATH`. The exit code is 1 if a command is
@@ -86,6 +87,15 @@ A waiting app is still closed, and `status` shows `waiting: APP` as its second l
 `launch`, `overlay` or `home` that isn't refused calls the wait off. So does a signal to stop, and so
 does `dismiss` for a waiting overlay. The timeline shows each wait and each delayed close as it
 begins, and whether it was done, called off, given up or failed to start.
+
+## Changing the limit
+From its reply onward, `limit N` is just like `--max-apps N`. If more than N apps are open, safe ones
+are evicted in the order above until N are left. If too few are safe for that, the command is refused
+and nothing changes: let the others save, or close or kill them, and try again. A limit that leaves
+room starts a waiting app, but brings back none that was evicted.
+
+The timeline shows each change as in `(limit)  3 -> 2`, and then each app that was `evicted to lower
+the limit to 2`. The limit can't be set or lifted while the daemon is stopping.
 
 ## Writing an app
 An app reads notices on its standard input and writes reports on its standard output, a line each.

@@ -2,7 +2,7 @@
 import children
 import sockets
 import tasks
-import ./app { Policy, limit_text }
+import ./app { AppLimit, Policy, limit_text }
 import ./clients { Clients }
 import ./processes { CannotStart, Processes, Report }
 import ./requests { Refused, Request }
@@ -254,6 +254,7 @@ fn Daemon.respond(edit self, request: Request) -> Text {
     :close(name) => @close(name)
     :kill(name) => @kill(name)
     :input(button) => @send_input(button)
+    :set_limit(limit) => @set_limit(limit)
     :show_limit => return "limit: {limit_text(@switcher.roster.policy.max_apps)}\n"
     :status => return @status()
     :timeline => return @timeline.text()
@@ -281,6 +282,15 @@ fn Daemon.kill(edit self, name: Text) {
   @refuse_if_stopping()
   now = @check_time()
   @switcher.kill(name, now)
+  @carry_out()
+}
+
+fn Daemon.set_limit(edit self, limit: AppLimit?) {
+  @refuse_if_stopping()
+  was = @switcher.roster.policy.max_apps
+  now = @check_time()
+  @switcher.set_limit(limit, now)
+  if limit != was { @timeline.add_limit(now, was, limit) }
   @carry_out()
 }
 

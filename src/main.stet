@@ -7,7 +7,7 @@ import system
 import ./app { AppLimit, Policy }
 import ./daemon
 import ./remote
-import ./requests { Refused }
+import ./requests { NewLimit, Refused }
 import ./switcher { Switcher }
 
 // Moves a console's apps between the foreground, the background and being frozen.
@@ -27,7 +27,7 @@ type Action =
   | close(app: Text)     // end an app once it has saved
   | kill(app: Text)      // end an app at once, whether or not it has saved
   | input(button: Text)  // send a button press to the app that has the focus
-  | limit                // show how many apps may be open at once
+  | limit(n: NewLimit?)  // show how many apps may be open, or set that to N or none
   | status               // show each app's state
   | timeline             // show each transition so far
 
@@ -106,7 +106,8 @@ fn main() -> u8 {
     :close(name) => send(socket, "close {name}")
     :kill(name) => send(socket, "kill {name}")
     :input(button) => send(socket, "input {button}")
-    :limit => send(socket, "limit")
+    :limit(some(value)) => send(socket, "limit {value}")
+    :limit(none) => send(socket, "limit")
     :status => send(socket, "status")
     :timeline => send(socket, "timeline")
   }

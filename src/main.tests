@@ -664,3 +664,115 @@ test "limit alone prints the limit, and changes nothing" {
     expect exchange("limit\n") == "{stdout}ok\n" and story() == ""
   })
 }
+
+test "a lower limit evicts apps in the usual order, and then holds for new ones" {
+  with_daemon(_ => {
+    Exec.register("apps/music", worker("music"))
+    for name in ["music", "menu", "game", "hung"] {
+      play(["launch {name}"])
+      wait(1s)
+    }
+
+    expect run_command("limit 2") == CommandResult {}
+    expect story().contains("""
+      (limit) none -> 2 limit 2
+      menu frozen/saved -> closed evicted to lower the limit to 2
+      game frozen/saved -> closed evicted to lower the limit to 2
+      """)
+
+    wait(100ms)
+    expect summary() == "focus: hung, music background/saved, hung foreground"
+    expect Exec.calls.size == 4 and run_command("limit").stdout == "limit: 2\n"
+    play(["launch menu"])
+    expect story().contains("music background/saved -> closed evicted to make room for menu")
+  })
+}
+
+test "a higher limit starts the waiting app, and the saving one keeps its deadline" {
+  value = each("2", "none")
+  sim.set_max_delay(0ms)
+  with_daemon("--max-apps 1", _ => {
+    play(["launch hung", "launch game"])
+    wait(500ms)
+    play(["limit {value}"])
+    wait(1ms)
+    expect Exec.stdin_of(1) == "focus\n"
+    expect summary() == "focus: game, hung saving, game foreground"
+    expect watch_signals(2s) == [(1500, :stop)]
+    expect summary() == "focus: game, hung frozen/unsaved, game foreground"
+  })
+}
+
+test "a higher limit doesn't revive a wait that was given up" {
+  with_daemon("--max-apps 1", _ => {
+    play(["launch hung", "launch game"])
+    wait(2.1s)
+    play(["limit 2"])
+    wait(1m)
+    expect summary() == "focus: (home screen), hung frozen/unsaved"
+  })
+}
+
+test "lifting the limit makes room for an overlay" {
+  with_daemon("--max-apps 1", _ => {
+    play(["launch game"])
+    expect run_command("overlay menu") == refusal("no room for menu")
+    for command in ["limit none", "overlay menu"] {
+      expect run_command(command) == CommandResult {}
+    }
+
+    expect summary() == "focus: menu, game covered, menu overlay"
+    expect story().contains("(limit) 1 -> none limit none")
+  })
+}
+
+test "only a change of the limit adds a line, and raising it brings no app back" {
+  with_daemon("--max-apps 3", _ => {
+    for command in ["launch menu", "launch game", "limit 2", "limit 2", "limit 1", "limit 5"] {
+      play([command])
+      wait(1s)
+    }
+
+    expect summary() == "focus: game, game foreground"
+    expect story().ends_with("""
+      menu saving -> frozen/saved answered save 1 in time
+      (limit) 3 -> 2 limit 2
+      (limit) 2 -> 1 limit 1
+      menu frozen/saved -> closed evicted to lower the limit to 1
+      (limit) 1 -> 5 limit 5
+      """)
+  })
+}
+
+test "a lower limit is refused until enough apps are safe" {
+  with_daemon(_ => {
+    play(["launch menu", "launch game", "launch hung"])
+    wait(100ms)
+    before = story()
+    expect run_command("limit 1") == refusal("too few apps are safe to evict for a limit of 1")
+    expect story() == before and run_command("limit").stdout == "limit: none\n"
+    wait(1s)
+    play(["limit 1"])
+    expect summary() == "focus: hung, hung foreground"
+  })
+}
+
+test "a limit has to be a whole number that's at least 1, or none" {
+  value = each("0", "1.5", "many", "-1", "None", "1 2", "99999999999999999999")
+  with_daemon("--max-apps 3", _ => {
+    expect run_command("limit {value}").exit_code == 2
+    expect exchange("limit {value}\n").starts_with("error: ")
+    expect run_command("limit").stdout == "limit: 3\n"
+  })
+}
+
+test "while the daemon is stopping, the limit can be read but not set" {
+  value = each("3", "none")
+  with_daemon(daemon => {
+    play(["launch hung"])
+    daemon.signal(:term)
+    wait(1s)
+    expect run_command("limit {value}") == refusal("the daemon is stopping")
+    expect run_command("limit") == CommandResult { stdout: "limit: none\n" }
+  })
+}

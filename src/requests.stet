@@ -1,5 +1,6 @@
 // The commands on the socket. A client sends one line, and gets any number of lines back, the last
 // of which is "ok" or begins with "error: ".
+import ./app { AppLimit, limit_text }
 import ./roster { Move }
 
 pub type Request =
@@ -7,17 +8,36 @@ pub type Request =
   | close(Text)
   | kill(Text)
   | input(Text)
+  | set_limit(AppLimit?)
   | show_limit
   | status
   | timeline
 
 pub data Refused { reason: Text }
 
+// The value after `limit`, which the command line and the socket read in the same way.
+pub data NewLimit { max_apps: AppLimit? }
+
+pub NewLimit is Shown {
+  fn text(self) -> Text { limit_text(@max_apps) }
+}
+
+pub NewLimit is FromText {
+  misfit = limit_rule
+
+  fn read(text: Str) -> NewLimit? {
+    if text == "none" { return NewLimit { max_apps: none } }
+    NewLimit { max_apps: try AppLimit.of(try text.to_int()) }
+  }
+}
+
+const limit_rule = "has to be a whole number that's at least 1, or none"
+
 pub const success = "ok"
 pub const error_prefix = "error: "
 
 const commands = "launch APP, overlay APP, dismiss, home, close APP, kill APP, input BUTTON, "
-  + "limit, status or timeline"
+  + "limit [N|none], status or timeline"
 
 const name_bytes = ascii_set_where(c => c is 'a'..='z' | 'A'..='Z' | '0'..='9' | '-' | '_' | '.')
 
@@ -31,6 +51,7 @@ pub fn parse(line: [u8]) -> Request {
     ["close", name] => :close(checked_name(name))
     ["kill", name] => :kill(checked_name(name))
     ["input", button] => :input(button)
+    ["limit", value] => :set_limit(checked_limit(value))
     ["limit"] => :show_limit
     ["status"] => :status
     ["timeline"] => :timeline
@@ -45,4 +66,9 @@ fn checked_name(name: Str) -> Text {
   }
 
   name
+}
+
+fn checked_limit(value: Str) -> AppLimit? {
+  limit = NewLimit.read(value) else fail Refused { reason: "the limit {limit_rule}" }
+  limit.max_apps
 }

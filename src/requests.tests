@@ -6,6 +6,8 @@ test parse {
   "close game"       => :close("game")
   "kill game"        => :kill("game")
   "input A"          => :input("A")
+  "limit 1"          => :set_limit(1)
+  "limit none"       => :set_limit(none)
   "limit"            => :show_limit
   "status"           => :status
   "timeline"         => :timeline

@@ -1,5 +1,5 @@
-// The transitions, in words.
-import ./app { State, is_recorded_as }
+// The transitions and the changes of the limit, in words.
+import ./app { AppLimit, State, is_recorded_as, limit_text }
 import ./roster { Cause, Ending, Move, Transition, WaitStage }
 
 // Keeps the latest lines, so that a daemon that's left running doesn't fill the memory.
@@ -9,16 +9,30 @@ pub type Timeline { capacity: Size, lines: Deque<Text> = Deque.of([]), dropped: 
 
 pub fn Timeline.new(capacity: Size = 100_000) -> Timeline { Timeline { capacity } }
 
-pub fn Timeline.add(edit self, transition: Transition) {
-  // Each transition adds a line, and the oldest is only dropped, and counted, if there's no room.
-  claim if old @lines.size < @capacity {
-    @lines.items() == (old @lines).items() + [line_for(transition)] and @dropped == old @dropped
+// The oldest line is only dropped, and counted, if there's no room for the new one.
+spec fn gains(was: Timeline, timeline: Timeline, line: Text) -> Bool {
+  if was.lines.size < timeline.capacity {
+    timeline.lines.items() == was.lines.items() + [line] and timeline.dropped == was.dropped
   } else {
-    @lines.items() == ((old @lines).items() + [line_for(transition)])[1..]
-      and @dropped == old @dropped + 1
+    timeline.lines.items() == (was.lines.items() + [line])[1..]
+      and timeline.dropped == was.dropped + 1
   }
+}
 
-  @lines.push_back(line_for(transition))
+pub fn Timeline.add(edit self, transition: Transition) {
+  claim gains(old self, self, line_for(transition))
+
+  @push(line_for(transition))
+}
+
+pub fn Timeline.add_limit(edit self, at: Duration, from: AppLimit?, to: AppLimit?) {
+  claim gains(old self, self, line_for_limit(at, from, to))
+
+  @push(line_for_limit(at, from, to))
+}
+
+fn Timeline.push(edit self, take line: Text) {
+  @lines.push_back(line)
   if @lines.size > @capacity {
     @lines.pop_front()
     @dropped += 1
@@ -51,9 +65,18 @@ pub fn label(state: State) -> Text {
 
 fn line_for(transition: Transition) -> Text {
   Transition { at, name, from, to, .. } = transition
-  time = at.float_seconds().to_fixed(3).pad_start(9)
   change = if label(from) == label(to) { label(to) } else { "{label(from)} -> {label(to)}" }
-  "{time}  {name.pad_end(10)}  {change.pad_end(36)}  {reason_for(transition)}\n"
+  columns(at, name, change, reason_for(transition))
+}
+
+// No app's name has parentheses, so this can't be taken for an app's line.
+fn line_for_limit(at: Duration, from: AppLimit?, to: AppLimit?) -> Text {
+  columns(at, "(limit)", "{limit_text(from)} -> {limit_text(to)}", "limit {limit_text(to)}")
+}
+
+fn columns(at: Duration, subject: Str, change: Str, reason: Str) -> Text {
+  time = at.float_seconds().to_fixed(3).pad_start(9)
+  "{time}  {subject.pad_end(10)}  {change.pad_end(36)}  {reason}\n"
 }
 
 fn reason_for(transition: Transition) -> Text {
