@@ -292,6 +292,12 @@ fn Daemon.set_limit(edit self, limit: AppLimit?) {
   @switcher.set_limit(limit, now)
   if limit != was { @timeline.add_limit(now, was, limit) }
   @carry_out()
+
+  // The limit holds from the reply onward, so apps that were ended have to be gone by then.
+  while not @processes.fit_within(limit) {
+    @wait_for_apps()
+    @handle_reports()
+  }
 }
 
 // The process starts first, so that the screen doesn't change if it can't.

@@ -65,6 +65,13 @@ pub fn Processes.can_add(self, name: Text, max_apps: AppLimit?) -> Bool {
   not is_full and not @links.has(name)
 }
 
+pub fn Processes.fit_within(self, max_apps: AppLimit?) -> Bool {
+  claim if result and max_apps is some(limit) { @links.size <= limit }
+
+  limit = max_apps else return true
+  @links.size <= limit
+}
+
 pub fn Processes.add(edit self, name: Text, take started: exec.StartResult) {
   require not @links.has(name)
 

@@ -3,6 +3,7 @@
 import contextlib
 import fcntl
 import itertools
+import math
 import os
 import random
 import signal
@@ -358,6 +359,58 @@ def test_players_at_once_never_overfill_the_console():
         endings = [line for line in send("timeline") if "-> closed" in line and "  kill " not in line]
         assert any("evicted" in line for line in endings)
         assert all("frozen/saved -> closed" in line for line in endings)
+
+
+def test_a_lower_limit_is_only_answered_once_the_processes_fit():
+    install_with_outsider("stubborn")
+    with daemon("--save-time 1m"):
+        send("launch game")
+        survivors = status()
+        for is_killed_first in [False, True] * 10:
+            send("limit none")
+            send("launch stubborn")
+            groups = groups_of("stubborn")
+            send("launch game")
+            wait_for_state("stubborn", "frozen/saved")
+            if is_killed_first:
+                send("kill stubborn")
+            send("limit 1")
+            assert not any(os.path.exists(f"/proc/{leader}") for leader in groups)
+            assert not any(map(kernel_states, groups)) and status() == survivors
+
+
+def test_the_limit_changes_while_players_switch():
+    def player(commands):
+        choose = random.Random(len(commands)).choice
+        for _ in range(200):
+            replies.extend(exchange(choose(commands)))
+            time.sleep(choose([0, 0.02]))
+
+    replies = []
+    for name in "abcd":
+        install(name)
+    sessions = [
+        [f"launch {name}" for name in "abcd"],
+        [f"overlay {name}" for name in "abcd"] + ["home"],
+        ["limit 1", "limit 2", "limit none"],
+    ]
+    with daemon("--save-time 1m"):
+        players = [threading.Thread(target=player, args=[commands]) for commands in sessions]
+        for each in players:
+            each.start()
+        for each in players:
+            each.join()
+        lines = send("timeline")
+    assert len(replies) == 600 and any("to lower" in line for line in lines)
+
+    limit, count = math.inf, 0
+    for line in lines:
+        # A lower limit evicts just while too many are open, and nothing else happens until then.
+        assert ("to lower" in line) == (count > limit), line
+        assert "evicted" not in line or "frozen/saved -> closed" in line, line
+        count += ("closed ->" in line) - ("-> closed" in line)
+        if "(limit)" in line:
+            limit = math.inf if line.endswith("none") else int(line.split()[-1])
 
 
 def test_no_app_outlives_the_daemon():
