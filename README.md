@@ -130,15 +130,18 @@ These are proved of the rules that the daemon calls, for any events at any times
   early if the app gives up that work, ends or is brought back.
 - Nothing extends a turn or a save, and one that's overdue ends at the next check of the time.
 - Each change of state produces a record, and no change is recorded that didn't happen.
-- Neither `close` nor making room ends an app unless it's off the screen and made its latest save in
+- Neither `close` nor an eviction ends an app unless it's off the screen and made its latest save in
   time. `kill` ends any app that's open. Ending an app sends no other off the screen.
-- No more apps are open than `--max-apps` allows, even in the middle of a switch. An app is only
-  evicted at that limit, and it's the first safe one in the order above.
+- No more apps are open than the limit allows, even in the middle of a switch. An app is only evicted
+  for another at that limit, and it's the first safe one in the order above.
+- A new limit evicts just as many apps as are over it, in that order. Every other app keeps its state,
+  and its deadline, turn or rest. It's refused just if too few are safe, and then changes nothing.
 - A close or a wait that was called off or given up never takes effect later. A wait is given up at
   the first check of the time that finds no room, and no app safe or saving.
 
 These are proved of the daemon around them:
-- The rules run with the times and the limit that were read from the command line.
+- The rules run with the times that were read from the command line, and with its limit until a
+  client's `limit` command changes that. Each change adds one line of its own to the timeline.
 - They're only given answers that were read from that app, and the clock's latest reading, taken
   after the answers were read and any app was started.
 - It only moves the screen, or closes, kills or evicts an app, for a client's command, for the app
@@ -150,6 +153,7 @@ These are proved of the daemon around them:
 - An app is sent SIGSTOP just when it's recorded as frozen, and SIGCONT when it's thawed, unless it
   has exited. The signal is addressed to its whole group.
 - An app is only loaded after a check that the daemon is tracking fewer apps' processes than the limit.
+  `limit N` only succeeds once it's tracking at most N apps' processes.
 - A state is only labeled `frozen/saved` or `background/saved` if it's recorded as saved.
 - A button press only goes to the app that has the focus.
 
@@ -166,14 +170,14 @@ The proofs stop at the operating system, and at text. So these are only tested:
 - the socket, the notices, the rest of the timeline's and the status's text, and stopping the daemon
 
 The tests use a model, simulated apps and time, and real processes whose states are read from /proc.
-That the command line's times are at least 1ms, and its limit at least 1, is checked at run time.
+That the command line's times are at least 1ms, and any limit at least 1, is checked at run time.
 
 It isn't a sandbox. A process that leaves its app's group, or is sent SIGCONT by anything but the
 daemon, isn't held frozen. A turn or a save can overrun by as long as the daemon takes to wake, or
 to put one reply together. Giving up on an app that hasn't loaded in 30s can also hold it up for a
-few seconds. A process that can't be killed stops counting toward `--max-apps` after about 10s.
+few seconds. A process that can't be killed stops counting toward the limit after about 10s.
 
 ## The code
 The rules are in src/app.stet (one app), src/roster.stet (all of them), src/room.stet (whom to
-evict) and src/switcher.stet (the screen, closing and waiting). src/daemon.stet joins them to the
-socket (src/clients.stet) and the processes (src/processes.stet).
+evict) and src/switcher.stet (the screen, closing, waiting and the limit). src/daemon.stet joins them
+to the socket (src/clients.stet) and the processes (src/processes.stet).

@@ -72,6 +72,7 @@ pub fn serve(socket: Path, apps_folder: Path, policy: Policy, signals: sockets.S
   claim never uses Switcher.play except [Daemon.switch]
   claim never uses Switcher.close except [Daemon.close]
   claim never uses Switcher.kill except [Daemon.kill]
+  claim never uses Switcher.set_limit except [Daemon.set_limit]
   claim never uses Switcher.make_room except [Daemon.make_room]
   claim never uses Switcher.finish_wait except [Daemon.start_waiting_app]
   claim never uses Switcher.fail_wait except [Daemon.start_waiting_app]
@@ -80,6 +81,7 @@ pub fn serve(socket: Path, apps_folder: Path, policy: Policy, signals: sockets.S
   claim never uses Daemon.switch except [Daemon.handle_request, Daemon.begin_stopping]
   claim never uses Daemon.close except [Daemon.handle_request]
   claim never uses Daemon.kill except [Daemon.handle_request]
+  claim never uses Daemon.set_limit except [Daemon.handle_request]
   claim never uses Daemon.make_room except [Daemon.handle_request, Daemon.start_waiting_app]
   claim never uses Daemon.start except [Daemon.handle_request, Daemon.start_waiting_app]
   claim before Daemon.begin_stopping(_) { sockets.SignalQueue.next returned some(_) }
@@ -231,6 +233,7 @@ fn Daemon.handle_request(edit self) {
   claim before Daemon.switch(_, move) { was_requested(:play(move)) }
   claim before Daemon.close(_, name) { was_requested(:close(name)) }
   claim before Daemon.kill(_, name) { was_requested(:kill(name)) }
+  claim before Daemon.set_limit(_, limit) { was_requested(:set_limit(limit)) }
   claim before Daemon.make_room(_, name) { was_asked_to_show(name) }
   claim before Daemon.start(_, name) { was_asked_to_show(name) }
 
@@ -286,6 +289,18 @@ fn Daemon.kill(edit self, name: Text) {
 }
 
 fn Daemon.set_limit(edit self, limit: AppLimit?) {
+  claim before Switcher.set_limit(_, given, now) { given == limit and is_the_time(now) }
+  claim if (old self).is_caught_up() { @is_caught_up() }
+
+  // By the reply `ok`, it's the limit and the processes fit. A refusal leaves the old one.
+  spec old_limit = old @switcher.roster.policy.max_apps
+  claim @switcher.roster.policy.max_apps == if succeeds { limit } else { old_limit }
+  claim if succeeds { @processes.fit_within(limit) }
+
+  // The timeline gets a line just if the limit changed.
+  claim Timeline.add_limit.calls.size == if succeeds and limit != old_limit { 1 } else { 0 }
+  claim before Timeline.add_limit(_, _, from, to) { from == old_limit and to == limit }
+
   @refuse_if_stopping()
   was = @switcher.roster.policy.max_apps
   now = @check_time()
@@ -295,6 +310,8 @@ fn Daemon.set_limit(edit self, limit: AppLimit?) {
 
   // The limit holds from the reply onward, so apps that were ended have to be gone by then.
   while not @processes.fit_within(limit) {
+    invariant @is_caught_up() and @switcher.roster.policy.max_apps == limit
+
     @wait_for_apps()
     @handle_reports()
   }

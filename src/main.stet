@@ -52,7 +52,7 @@ Serve is cli.Cli {
 // Apps are told times in whole milliseconds.
 type Time = Duration where it >= 1ms, "has to be at least 1ms"
 
-// The rules run with the times and the limit that the command line gave.
+// The rules start with the times and the limit that the command line gave.
 claim before Switcher.new(policy) {
   any cli.read<Options>(_, _, _, _, _) returned options {
     options.action is :serve(given)

@@ -18,13 +18,20 @@ pub fn is_worth_waiting_for(roster: Roster) -> Bool {
   can_be_made(roster) or roster.is_any_saving()
 }
 
+// The open apps that can't be evicted.
+pub spec fn unsafe_count(apps: Map<Text, App>) -> Int {
+  apps.values().count(each => each.state is not :closed and not is_recorded_as(each.state, :saved))
+}
+
 // Whether evicting every safe app would leave no more than this many open.
 pub fn can_shrink_to(roster: Roster, limit: AppLimit) -> Bool {
+  claim result == (unsafe_count(roster.apps) <= limit)
+
   roster.apps.count((_, each) => each.state is not :closed and not each.state.is_safe()) <= limit
 }
 
 // Apps without work go first, then the one that left the screen longest ago, then by name.
-spec fn goes_before(name: Text, app: App, other_name: Text, other: App) -> Bool {
+pub spec fn goes_before(name: Text, app: App, other_name: Text, other: App) -> Bool {
   if (app.work is none) != (other.work is none) {
     app.work is none
   } else if app.left_at != other.left_at {

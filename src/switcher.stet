@@ -453,13 +453,54 @@ pub fn Switcher.make_room(edit self, newcomer: Text, now: Duration) {
   }
 }
 
+// Each app is exactly as it was, with its deadline, turn or rest, or was safe and has ended.
+spec fn only_evicts(was: Roster, apps: Roster) -> Bool {
+  every name: Text {
+    identical(apps.apps.get(name), was.apps.get(name))
+      or (is_recorded_as(was.state_of(name), :saved) and apps.state_of(name) is :closed)
+  }
+}
+
+// No safe app is left that should have gone before one that was evicted.
+spec fn evicts_in_order(was: Roster, apps: Roster) -> Bool {
+  every gone, evicted in was.apps {
+    every name, kept in was.apps {
+      if evicted.state is not :closed and apps.state_of(gone) is :closed {
+        not (is_recorded_as(apps.state_of(name), :saved)
+          and room.goes_before(name, kept, gone, evicted))
+      }
+    }
+  }
+}
+
 // Evicts the apps that don't fit, unless too few are safe, when it changes nothing.
 pub fn Switcher.set_limit(edit self, limit: AppLimit?, now: Duration) {
   proved require @roster.is_up_to_date(now)
 
+  claim if limit is some(most) and room.unsafe_count(old @roster.apps) > most {
+    fails and identical(self, old self)
+  } else {
+    succeeds and @roster.policy == Policy { ..old @roster.policy, max_apps: limit }
+  }
+
+  // It never evicts more apps than it has to.
+  spec was_open = open_count(old @roster.apps)
+  claim if succeeds {
+    open_count(@roster.apps) == if limit is some(most) { min(was_open, most) } else { was_open }
+  }
+
+  claim only_evicts(old @roster, @roster)
+  claim evicts_in_order(old @roster, @roster)
+
   if limit is some(most) {
     if not room.can_shrink_to(@roster, most) { fail Refusal.too_few_safe(most) }
     while @roster.count_open() > most {
+      invariant min(was_open, most) <= open_count(@roster.apps) <= was_open
+      invariant room.unsafe_count(@roster.apps) <= most
+      invariant only_evicts(old @roster, @roster)
+      invariant evicts_in_order(old @roster, @roster)
+
+      prove room.choose_victim(@roster) is not none
       victim = room.choose_victim(@roster) else panic("enough apps are safe")
       @roster.apply(victim, :exited, :lower_limit(most), now)
     }

@@ -70,8 +70,7 @@ test "when one of two apps on the screen exits, the other has the focus" {
   expect switcher.roster.state_of(gone) is :closed and switcher.roster.state_of(left).has_focus()
 }
 
-// At 3.5s, a is having a turn, b and c are frozen, d missed its save, e is saving and f is in
-// front.
+// At 3.5s, a has a turn, b and c are frozen, d missed its save, e is saving and f is in front.
 fn with_every_state() -> Switcher {
   var switcher = after_moves([:launch("d"), :launch("c"), :launch("a"), :launch("b")])
   switcher.declare("a", :music, 0s)
