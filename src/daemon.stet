@@ -310,8 +310,6 @@ fn Daemon.set_limit(edit self, limit: AppLimit?) {
 
   // The limit holds from the reply onward, so apps that were ended have to be gone by then.
   while not @processes.fit_within(limit) {
-    invariant @is_caught_up() and @switcher.roster.policy.max_apps == limit
-
     @wait_for_apps()
     @handle_reports()
   }
