@@ -173,9 +173,10 @@ The tests use a model, simulated apps and time, and real processes whose states 
 That the command line's times are at least 1ms, and any limit at least 1, is checked at run time.
 
 It isn't a sandbox. A process that leaves its app's group, or is sent SIGCONT by anything but the
-daemon, isn't held frozen. A turn or a save can overrun by as long as the daemon takes to wake, or
-to put one reply together. Giving up on an app that hasn't loaded in 30s can also hold it up for a
-few seconds. A process that can't be killed stops counting toward the limit after about 10s.
+daemon, isn't held frozen. A turn or a save can overrun by as long as the daemon takes to wake, to
+put one reply together, or to evict apps for a lower limit (about 0.25s for 2,000 of them). Giving up
+on an app that hasn't loaded in 30s can also hold it up for a few seconds. A process that can't be
+killed stops counting toward the limit after about 10s.
 
 ## The code
 The rules are in src/app.stet (one app), src/roster.stet (all of them), src/room.stet (whom to
