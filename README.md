@@ -119,7 +119,8 @@ Only the app's process group is frozen, so keep its helpers in that group. `sets
 plain `timeout` take them out of it, and `timeout --foreground` doesn't.
 
 ## What's proved
-These are proved of the rules that the daemon calls, for any events at any times:
+These are proved of the states that the daemon records, for any events at any times. An answer
+counts from when the daemon reads it, so one that an app wrote in time can still be late.
 - At most one app has the input focus, even in the middle of a switch.
 - An app is only recorded as saved if it answered its current save before the deadline, and such an
   answer always counts. A miss stays on record until the app is back on the screen or ends.
@@ -129,41 +130,43 @@ These are proved of the rules that the daemon calls, for any events at any times
 - A turn only starts after a whole rest, and is set to last exactly one allowance. It only ends
   early if the app gives up that work, ends or is brought back.
 - Nothing extends a turn or a save, and one that's overdue ends at the next check of the time.
-- Each change of state produces a record, and no change is recorded that didn't happen.
+- Every change of state is recorded, and no change is recorded that didn't happen.
 - Neither `close` nor an eviction ends an app unless it's off the screen and made its latest save in
-  time. `kill` ends any app that's open. Ending an app sends no other off the screen.
+  time. What it did in its turns since that save can still be lost.
+- `kill` ends any app that's open. Ending an app sends no other off the screen.
 - No more apps are open than the limit allows, even in the middle of a switch. An app is only evicted
-  for another at that limit, and it's the first safe one in the order above.
+  for another at that limit, and it's the first safe one in the order under "Making room".
 - A new limit evicts just as many apps as are over it, in that order. Every other app keeps its state,
-  and its deadline, turn or rest. It's refused just if too few are safe, and then changes nothing.
+  and its deadline, turn or rest. It's only refused if too few are safe, and then changes nothing.
 - A close or a wait that was called off or given up never takes effect later. A wait is given up at
   the first check of the time that finds no room, and no app safe or saving.
 
-These are proved of the daemon around them:
-- The rules run with the times that were read from the command line, and with its limit until a
-  client's `limit` command changes that. Each change adds one line of its own to the timeline.
-- They're only given answers that were read from that app, and the clock's latest reading, taken
-  after the answers were read and any app was started.
-- It only moves the screen, or closes, kills or evicts an app, for a client's command, for the app
-  that's waiting, or to go home after a signal to stop.
-- A save or a turn that's past its time is ended by the clock, before any move, report or exit.
-- Between any two commands, the daemon polls the apps' pipes and checks their times.
-- Before the daemon sleeps, each record has been carried out and added to the timeline, once and in
+These are proved of how the daemon acts on those rules:
+- It uses the times from the command line, and the limit from there until a `limit` command changes
+  it. Each change of the limit adds one line of its own to the timeline.
+- It only acts on answers that it has read, and it reads the clock afresh after reading them or
+  starting an app.
+- It only switches apps, or does a `close`, a `kill` or an eviction, for a client's command, for the
+  app that's waiting, or to go home after a signal to stop.
+- A save or a turn that's overdue is ended before any switch, report or exit is acted on.
+- Between any two commands, it listens to the apps and checks their times.
+- Before it sleeps, each change of state has been carried out and added to the timeline, once and in
   order. The timeline only drops its oldest line, when it's full, and counts it.
-- An app is sent SIGSTOP just when it's recorded as frozen, and SIGCONT when it's thawed, unless it
-  has exited. The signal is addressed to its whole group.
-- An app is only loaded after a check that the daemon is tracking fewer apps' processes than the limit.
-  `limit N` only succeeds once it's tracking at most N apps' processes.
+- Unless it has exited, an app is sent SIGSTOP when it's recorded as frozen, and at no other time. It's
+  sent SIGCONT when it's thawed. Each signal is addressed to its whole process group.
+- An app only starts to load if the daemon counts fewer apps with processes than the limit, and
+  `limit N` only succeeds once it counts at most N.
 - A state is only labeled `frozen/saved` or `background/saved` if it's recorded as saved.
-- A button press only goes to the app that has the focus.
+- A button press is only sent to the app that has the focus.
 
-The proofs stop at the operating system, and at text. So these are only tested:
-- reading the options and their defaults, the commands and the apps' reports, and passing every
-  report on to the rules
+The proofs don't cover the operating system, or reading and writing text. These are only tested:
+- reading the options and their defaults, the commands and the apps' reports
+- that every command and report is acted on, and each report is credited to the app that made it
 - how long the daemon sleeps, that it keeps time while an app loads, and so when each signal really
   comes
 - that a name leads to the right process, and that the kernel stops its group
-- that an ended app's processes all die, that they're tracked until then, and that nothing more is
+- that an app's exit is noticed, and that an open app's processes aren't killed by mistake
+- that an ended app's processes all die, that they're counted until then, and that nothing more is
   heard from them
 - that a name is an executable file before an app is evicted for it, and that a waiting app starts
   as soon as it can
@@ -172,11 +175,15 @@ The proofs stop at the operating system, and at text. So these are only tested:
 The tests use a model, simulated apps and time, and real processes whose states are read from /proc.
 That the command line's times are at least 1ms, and any limit at least 1, is checked at run time.
 
-It isn't a sandbox. A process that leaves its app's group, or is sent SIGCONT by anything but the
-daemon, isn't held frozen. A turn or a save can overrun by as long as the daemon takes to wake, to
-put one reply together, or to evict apps for a lower limit (about 0.25s for 2,000 of them). Giving up
-on an app that hasn't loaded in 30s can also hold it up for a few seconds. A process that can't be
-killed stops counting toward the limit after about 10s.
+What really happens can differ from what's recorded:
+- It isn't a sandbox. A process isn't held frozen if it leaves its app's group, or if anything sends
+  it SIGCONT, even its own timer. An app that reads the daemon's terminal is ended without a save.
+- While the daemon is busy, a turn or a save can overrun, and an answer can be read too late to
+  count. That lasts as long as it takes to wake, to put one reply together, or to evict apps for a
+  lower limit (about 0.25s for 2,000 of them).
+- After it gives up on an app that hasn't loaded in 30s, the daemon is seconds late with everything
+  for as long as that load stays stuck, so even quick saves are missed. That's bug 1 in REVIEWS.md.
+- A process that can't be killed stops counting toward the limit after about 10s.
 
 ## The code
 The rules are in src/app.stet (one app), src/roster.stet (all of them), src/room.stet (whom to
