@@ -56,3 +56,44 @@ Each was seen, and follows from what README.md or NOTES.md allows.
 - **An app that reads the daemon's terminal is ended** with no chance to save, even in the foreground.
 - **An app is evicted for a waiting one whose file has been removed,** and then neither is open.
 - The open question stands: `launch game`, `launch menu`, `limit 1` is refused, and works 0.7 s later.
+
+## 2027-01-07, a second review, of 26ce46b
+The code is the same, so the bugs above are still open. Tried on the built program, with real
+processes: apps that are slow to die, held by gdb, traced, as large as 12 GB or with 3,000 helpers;
+apps that close their streams, signal their own group, send commands or run a second daemon; two
+daemons started at once, and restarts while busy; odd paths for the socket and the apps; 500 clients,
+and clients that don't wait for a reply; 1,000 apps taking turns; 2,000 launches among turns of 1 ms;
+reports split after long lines; and a full or closed log. Another user's commands weren't tried.
+
+### Bugs, worst first
+**4. An ended app that's slow to die is taken for gone after 1 s, so the limit is broken.**
+- Input: `--max-apps 2`, the example menu, and two apps that answer their saves. `big` takes a file
+  lock (`flock`, exiting if it's held), fills 1 GB and sets its own niceness to 19. `busy` runs a busy
+  loop for each core. `launch big`, wait until it has done all that, and `launch busy`. A second
+  later, one of: `limit 1`; `overlay menu`; or `close big` and then `overlay big`.
+- Right: the reply or the new app waits until big's process is gone, which took 2.3 to 3.7 s. Rule 8
+  and README.md only excuse a process that can't be killed, and only "after about 10 s". NOTES.md has
+  a launch wait for its name in the same way.
+- Seen, in three runs out of three for each: `ok` after 1.0 s, with big's process still there and
+  holding 500 to 750 MB. So two apps had processes at a limit of 1, or three at a limit of 2. The new
+  big found the old one's lock held, and exited with code 1. The only warning was a line in the
+  daemon's log that names no app. A process held by gdb was also taken for gone after 1 s. At normal
+  priority, even an app of 12 GB was gone in time.
+
+**5. Killing the daemon by way of `pidof` leaves its apps' helpers running.** This is minor.
+- Input: an app `wrap` that runs `sleep 40 & wait`, as a script that starts the real game would.
+  `launch wrap`, then `kill -9` the process IDs that `pidof` gives for the program's full path, in
+  that order. There are two, of which the daemon's is the second.
+- Right: the sleep ends. NOTES.md says "If the daemon is killed, its apps are killed too", and
+  nothing tells the user that other processes run the daemon's file.
+- Seen: the script ended, but the sleep was still there 3 s later, and had to be killed by hand.
+  SIGTERM, SIGINT or SIGHUP to the same two processes left nothing behind.
+
+### For the owner to decide
+- **Ctrl-C on `serve 2>&1 | tee log` can lose the last save.** Apps share the daemon's standard error.
+  With SIGINT sent to both the daemon and tee, an app that logs a line before it saves never saved.
+  The daemon exited 0, and nothing was logged. With tee left running, the app saved.
+- **One app's errors can cost another its save.** With the daemon's standard error on a pipe that
+  nobody was reading, as under a pager, one app filled it. Game then became `frozen/unsaved`.
+- **A command sent after a signal to stop can still be carried out.** During a stalled load, SIGTERM
+  and then `limit 3`, on a connection opened before the load, got `ok`. On a new one it was refused.
