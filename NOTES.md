@@ -1,10 +1,5 @@
 # Notes
 
-## Open questions
-- **What if too few apps are safe for `limit N` to get down to N?** Evicting any other would break
-  rule 7, and replying `ok` with more than N open would break rule 8. So here it's refused, and no app
-  is evicted. That's so even if a save that's under way would soon allow it. Should it wait for that?
-
 ## Rules that must always hold
 1. Two apps never hold the input focus at once, not even in the middle of a switch.
 2. An app that missed its save deadline is never shown as saved, whatever it says afterward, until
@@ -42,6 +37,8 @@
   commands, and a signal to stop, wait until it has loaded or been given up on, after about 30 s.
 - An app that's ended is `closed` at once. A launch that needs its room or its name waits until its
   processes are gone, which counts as part of loading.
+- If too few apps are safe, `limit N` is refused and evicts nothing. It doesn't wait for a save that's
+  under way.
 - The reply to `limit N` waits until at most N apps have processes. Other commands and a signal to
   stop wait with it, and saves and turns keep their times.
 - An app with a delayed close counts as open, so a lower limit may evict another while it saves.

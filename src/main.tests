@@ -757,6 +757,18 @@ test "a lower limit is refused until enough apps are safe" {
   })
 }
 
+test "a lower limit doesn't wait for a save that's under way" {
+  with_daemon(_ => {
+    play(["launch game", "launch menu"])
+    expect run_command("limit 1") == refusal("too few apps are safe to evict for a limit of 1")
+    expect run_command("limit").stdout == "limit: none\n"
+    wait(1s)
+    expect summary() == "focus: menu, game frozen/saved, menu foreground"
+    play(["limit 1"])
+    expect story().ends_with("game frozen/saved -> closed evicted to lower the limit to 1")
+  })
+}
+
 test "a limit has to be a whole number that's at least 1, or none" {
   value = each("0", "1.5", "many", "-1", "None", "1 2", "99999999999999999999")
   with_daemon("--max-apps 3", _ => {
