@@ -1,0 +1,115 @@
+"""What the scripts share, to run the built program with real processes and look at them in /proc."""
+import contextlib
+import fcntl
+import os
+import signal
+import socket
+import subprocess
+import time
+
+PROGRAM = os.environ["PROGRAM"]
+
+# Each has a helper in its process group, and `{before}` and `{on_save}` say how it behaves.
+APP = """#!/bin/sh
+sleep 600 &
+{before}
+while read -r notice ticket _; do
+  if [ "$notice" = save ]; then {on_save}; fi
+done
+"""
+SAVE = 'echo "saved $ticket"'
+
+
+def install(name, before="", on_save=SAVE):
+    os.makedirs("apps", exist_ok=True)
+    with open(f"apps/{name}", "w") as file:
+        file.write(APP.format(before=before, on_save=on_save))
+    os.chmod(f"apps/{name}", 0o755)
+
+
+def wait_for(condition, what):
+    deadline = time.monotonic() + 20
+    while not condition():
+        assert time.monotonic() < deadline, f"still waiting until {what}"
+        time.sleep(0.01)
+
+
+def connect():
+    connection = socket.socket(socket.AF_UNIX)
+    connection.connect("switcher.sock")
+    connection.settimeout(20)
+    return connection
+
+
+def exchange(command):
+    with connect() as connection:
+        connection.sendall(command.encode() + b"\n")
+        return connection.makefile().read().splitlines()
+
+
+def send(command):
+    *lines, last = exchange(command)
+    assert last == "ok", (command, last)
+    return lines
+
+
+def status():
+    """Returns each app's state and process ID."""
+    return {name: (state, int(pid)) for name, state, _, pid, *_ in map(str.split, send("status")[1:])}
+
+
+def wait_for_state(name, state):
+    wait_for(lambda: status().get(name, ("closed",))[0] == state, f"{name} is {state}")
+
+
+def wait_for_line(text):
+    wait_for(lambda: any(text in line for line in send("timeline")), f"the timeline has {text!r}")
+
+
+def kernel_states(group):
+    """Returns the state letters of a group's living processes. T means stopped."""
+    states = []
+    for pid in filter(str.isdigit, os.listdir("/proc")):
+        with contextlib.suppress(OSError), open(f"/proc/{pid}/stat") as file:
+            state, _, its_group = file.read().rpartition(")")[2].split()[:3]
+            if int(its_group) == group and state != "Z":
+                states.append(state)
+    return "".join(states)
+
+
+def is_running(group):
+    states = kernel_states(group)
+    return states != "" and "T" not in states
+
+
+@contextlib.contextmanager
+def daemon(options):
+    process = subprocess.Popen([PROGRAM, "serve", "--apps", "apps", *options.split()])
+    try:
+        ask = lambda: subprocess.run([PROGRAM, "status"], capture_output=True).returncode == 0
+        wait_for(ask, "the daemon answers")
+        yield process
+    finally:
+        process.kill()
+        process.wait()
+
+
+@contextlib.contextmanager
+def loading(move, name):
+    """Sends a command whose app can't be loaded until the block ends, as if its disk had stalled."""
+    signal.signal(signal.SIGIO, signal.SIG_IGN)
+    with connect() as connection:
+        with open(f"apps/{name}") as file:
+            fcntl.fcntl(file, fcntl.F_SETLEASE, fcntl.F_WRLCK)
+            connection.sendall(f"{move} {name}\n".encode())
+            wait_for(lambda: fcntl.fcntl(file, fcntl.F_GETLEASE) != fcntl.F_WRLCK, "it's loading")
+            yield
+        connection.makefile().read()
+
+
+def run_tests(names):
+    for name, test in list(names.items()):
+        if name.startswith("test_"):
+            began = time.monotonic()
+            test()
+            print(f"{name}: {time.monotonic() - began:.1f}s", flush=True)
