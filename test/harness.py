@@ -2,12 +2,14 @@
 import contextlib
 import fcntl
 import os
+import shutil
 import signal
 import socket
 import subprocess
 import time
 
 PROGRAM = os.environ["PROGRAM"]
+EXAMPLES = os.path.join(os.path.dirname(os.path.abspath(__file__)), "..", "examples", "apps")
 
 # Each has a helper in its process group, and `{before}` and `{on_save}` say how it behaves.
 APP = """#!/bin/sh
@@ -25,6 +27,10 @@ def install(name, before="", on_save=SAVE):
     with open(f"apps/{name}", "w") as file:
         file.write(APP.format(before=before, on_save=on_save))
     os.chmod(f"apps/{name}", 0o755)
+
+
+def install_examples():
+    shutil.copytree(EXAMPLES, "apps", dirs_exist_ok=True)
 
 
 def wait_for(condition, what):
@@ -83,8 +89,8 @@ def is_running(group):
 
 
 @contextlib.contextmanager
-def daemon(options):
-    process = subprocess.Popen([PROGRAM, "serve", "--apps", "apps", *options.split()])
+def daemon(options="", **how):
+    process = subprocess.Popen([PROGRAM, "serve", "--apps", "apps", *options.split()], **how)
     try:
         ask = lambda: subprocess.run([PROGRAM, "status"], capture_output=True).returncode == 0
         wait_for(ask, "the daemon answers")
