@@ -111,6 +111,10 @@ pub fn serve(socket: Path, apps_folder: Path, policy: Policy, signals: sockets.S
     children.Children.stop_all,
   ]
 
+  // The reader of the daemon's standard error can't hold up the daemon, or reach an app.
+  claim never uses Log
+  claim never uses Exec.spawn except [processes.load]
+
   // The apps' records and the timeline are never started over.
   claim never uses Switcher.new except [Daemon.new]
   claim never uses Timeline.new except [Daemon.new]

@@ -46,6 +46,11 @@ pub fn why_not_executable(folder: Path, name: Str) -> CannotStart? {
 
 // Starts an app's program, for `add`. That takes as long as its disk does.
 pub fn load(folder: Path, name: Str) -> exec.StartResult {
+  // An app shares no stream with the daemon, so whoever reads those can't block it or kill it.
+  claim before exec.start(_, given) {
+    given.input is :pipe and given.output is :pipe and given.error is :pipe
+  }
+
   options = exec.Start {
     input: :pipe,
     output: :pipe,
