@@ -19,6 +19,7 @@
 10. Changing the limit never evicts more apps than it has to.
 11. When the limit changes, an app that stays open keeps its save deadline, its turn or its rest
     exactly as it was.
+12. An app never loses its save or its life because of the daemon's log.
 
 ## Other rules
 - "Saved" is about the save that an app was asked for as it left the screen. A later turn neither

@@ -99,7 +99,7 @@ the limit to 2`. The limit can't be set or lifted while the daemon is stopping.
 
 ## Writing an app
 An app reads notices on its standard input and writes reports on its standard output, a line each.
-Its other output is ignored, and its errors go to the daemon's. examples/apps has five short ones.
+Its other output is ignored, and its errors go to the daemon's log. examples/apps has five short ones.
 
 | Notice | Meaning |
 |-|-|
@@ -117,6 +117,16 @@ Its other output is ignored, and its errors go to the daemon's. examples/apps ha
 
 Only the app's process group is frozen, so keep its helpers in that group. `setsid`, `set -m` and
 plain `timeout` take them out of it, and `timeout --foreground` doesn't.
+
+## The log
+The daemon's standard error has its own messages and each app's errors, in that app's order. An app
+writes those to a pipe that the daemon empties, so it never waits for the log's reader or notices that
+the reader has gone. What can't be delivered is dropped, with no mark in the log:
+- whatever comes while the reader has gone, or the log's disk is full
+- an app's new errors, while 8 MB of its earlier ones wait for the reader. That limit is lower if
+  others are behind too, since they share 16 MB
+- what's still waiting as the daemon exits, once the reader has taken nothing for 1s, or after 10s
+- what's still waiting if the daemon is killed
 
 ## What's proved
 These are proved of the states that the daemon records, for any events at any times. An answer
@@ -158,6 +168,7 @@ These are proved of how the daemon acts on those rules:
   `limit N` only succeeds once it counts at most N.
 - A state is only labeled `frozen/saved` or `background/saved` if it's recorded as saved.
 - A button press is only sent to the app that has the focus.
+- An app is started with three pipes of its own, and none of the daemon's standard streams.
 
 The proofs don't cover the operating system, or reading and writing text. These are only tested:
 - reading the options and their defaults, the commands and the apps' reports
@@ -170,6 +181,7 @@ The proofs don't cover the operating system, or reading and writing text. These 
   heard from them
 - that a name is an executable file before an app is evicted for it, and that a waiting app starts
   as soon as it can
+- that the log gets the apps' errors, and that its reader holds nothing up
 - the socket, the notices, the rest of the timeline's and the status's text, and stopping the daemon
 
 The tests use a model, simulated apps and time, and real processes whose states are read from /proc.
@@ -183,9 +195,10 @@ What really happens can differ from what's recorded:
   lower limit (about 0.25s for 2,000 of them).
 - After it gives up on an app that hasn't loaded in 30s, the daemon is seconds late with everything
   for as long as that load stays stuck, so even quick saves are missed. That's bug 1 in REVIEWS.md.
+- A log that's a file on a stalled disk holds up the daemon, since Linux can't write one without waiting.
 - A process that can't be killed stops counting toward the limit after about 10s.
 
 ## The code
 The rules are in src/app.stet (one app), src/roster.stet (all of them), src/room.stet (whom to
 evict) and src/switcher.stet (the screen, closing, waiting and the limit). src/daemon.stet joins them
-to the socket (src/clients.stet) and the processes (src/processes.stet).
+to the socket (src/clients.stet), the processes (src/processes.stet) and the log (src/log.stet).

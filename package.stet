@@ -6,4 +6,5 @@ limits src/main.stet
   may run anything
   may listen on $--socket, ./switcher.sock
   may connect to $--socket, ./switcher.sock
-  only src/processes may use programs, exec.any_program
+  only src/processes may use exec.any_program, programs except Exec.standard_stream
+  only src/log may use Exec.standard_stream

@@ -4,6 +4,7 @@ import sockets
 import tasks
 import ./app { AppLimit, Policy, limit_text }
 import ./clients { Clients }
+import ./log
 import ./processes { CannotStart, Processes, Report }
 import ./requests { Refused, Request }
 import ./roster { Move }
@@ -100,7 +101,7 @@ pub fn serve(socket: Path, apps_folder: Path, policy: Policy, signals: sockets.S
   claim never uses Switcher.take_transitions except [Daemon.carry_out]
   claim never uses Processes.carry_out except [Daemon.carry_out]
   claim never uses Processes.signal_group except [Processes.carry_out]
-  claim never uses Processes.kill except [Processes.carry_out]
+  claim never uses Processes.kill except [Processes.carry_out, Processes.kill_all]
 
   // Nothing else signals an app, but for the library as it cleans up after one.
   claim never uses Exec.signal except [
@@ -108,7 +109,6 @@ pub fn serve(socket: Path, apps_folder: Path, policy: Policy, signals: sockets.S
     Processes.kill,
     children.Children.add,
     children.Children.wait,
-    children.Children.stop_all,
   ]
 
   // The reader of the daemon's standard error can't hold up the daemon, or reach an app.
@@ -152,7 +152,7 @@ fn Daemon.close_apps(edit self) {
     if each.state.is_unsaved() { @lost.push(name) }
   }
 
-  for name in @lost { Log.line("{name} was closed without having saved") }
+  for name in @lost { log.line("{name} was closed without having saved") }
 }
 
 fn Daemon.now(self) -> Duration {

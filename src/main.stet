@@ -6,6 +6,7 @@ import sockets
 import system
 import ./app { AppLimit, Policy }
 import ./daemon
+import ./log
 import ./remote
 import ./requests { NewLimit, Refused }
 import ./switcher { Switcher }
@@ -74,7 +75,7 @@ fn serve(socket: Path, options: Serve) -> u8 {
   }
 
   sockets.receive_signals([:term, :int, :hup], signals => {
-    daemon.serve(socket, options.apps.path(), policy, signals)
+    log.write_during(() => daemon.serve(socket, options.apps.path(), policy, signals))
   }) catch e {
     return io.report(1, "switcher: {e}")
   }

@@ -788,3 +788,25 @@ test "while the daemon is stopping, the limit can be read but not set" {
     expect run_command("limit") == CommandResult { stdout: "limit: none\n" }
   })
 }
+
+test "an app's errors reach the log, up to its last words before it's ended" {
+  ending = each("close talker", "launch menu", "home")
+  with_daemon("--max-apps 1", daemon => {
+    Exec.register("apps/talker", Script {
+      steps: [
+        :stderr("hello\n"),
+        :read_until("save 1 "),
+        :stdout("saved 1\n"),
+        :stderr("goodbye"),
+        :read_to_end,
+      ],
+    })
+
+    play(["launch talker"])
+    wait(100ms)
+    expect daemon.stderr() == "hello\n"
+    play([ending])
+    daemon.signal(:term)
+    expect daemon.wait_for_exit(1s) == 0 and daemon.stderr() == "hello\ngoodbye"
+  })
+}

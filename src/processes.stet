@@ -1,10 +1,11 @@
 // The apps' real processes. Each has a process group of its own, reads notices on its standard
-// input and writes reports on its standard output, one to a line.
+// input and writes reports on its standard output, one to a line. Its errors are passed to the log.
 import children
 import exec
 import streams
 import unix
 import ./app { AppLimit, Ticket, Work }
+import ./log
 import ./roster { Ending, Transition }
 
 // No report is this long. Other output, of any length, is skipped.
@@ -13,12 +14,16 @@ const max_report_bytes = 256
 // How much may wait for an app that isn't reading, beyond what its pipe holds.
 const max_queued_bytes = 64 << 10
 
+// The most that `Children` reads from a stream at a time.
+const full_read_bytes = 64 << 10
+
 pub type Report = saved(Ticket) | work(Work?) | exited(Ending)
 
 pub data CannotStart { reason: Text }
 
 type Link {
   lines: streams.LineReader = streams.LineReader.new(max_report_bytes),
+  cut_error_line: List<u8> = [],
   // A notice that didn't fit in the queue. Each replaces the last, so only the latest is kept.
   unsent: Text? = none,
   // The rules have closed the app, so nothing more is reported of this process, not even its exit.
@@ -54,7 +59,7 @@ pub fn load(folder: Path, name: Str) -> exec.StartResult {
   options = exec.Start {
     input: :pipe,
     output: :pipe,
-    error: :inherit,
+    error: :pipe,
     // A tree is killed as a whole, even if the daemon is, so nothing is left frozen forever.
     group: :tree(0s),
   }
@@ -154,7 +159,7 @@ fn Processes.signal_group(edit self, name: Text, signal: unix.SignalKind) {
   // If the app has just exited, `wait` is about to report that.
   child = @running.child(name) else return
   if Exec.signal(child, signal, true) is :failed(cause) and cause is not :missing {
-    Log.line("{name} can't be signaled ({cause}), so it's being closed")
+    log.line("{name} can't be signaled ({cause}), so it's being closed")
     @running.stop(name)
   }
 }
@@ -189,9 +194,10 @@ pub fn Processes.take_reports(edit self) -> List<(Text, Report)> {
         for report in link.read(bytes) { reports.push((name, report)) }
       }
       :writable(name) => if @links[name].unsent.take() is some(notice) { @notify(name, notice) }
-      :error(_, _) => panic("an app's errors aren't piped")
+      :error(name, bytes) => log.pass_on(name, @links[name].read_errors(bytes))
       :exited(name, result) => {
         link = @links.swap_remove(name) else panic("each child has a link")
+        log.pass_on(name, link.cut_error_line)
         if not link.is_ended { reports.push((name, :exited(ending_of(result.status)))) }
       }
     }
@@ -200,9 +206,13 @@ pub fn Processes.take_reports(edit self) -> List<(Text, Report)> {
   reports
 }
 
+// Returns once they're gone, by when all their errors have been passed to the log.
 pub fn Processes.kill_all(edit self) {
-  @running.stop_all()
-  @links.clear()
+  for name in @links.keys() { @kill(name) }
+  while not @links.is_empty() {
+    @wait()
+    _ = @take_reports()
+  }
 }
 
 fn Link.read(edit self, take bytes: List<u8>) -> List<Report> {
@@ -212,6 +222,14 @@ fn Link.read(edit self, take bytes: List<u8>) -> List<Report> {
     if not has_line { return reports }
     if parse_report(@lines.line()) is some(report) { reports.push(report) }
   }
+}
+
+// A full read may stop in the middle of a line. That waits for its end, or another app could split
+// it.
+fn Link.read_errors(edit self, take bytes: List<u8>) -> List<u8> {
+  last_break = if bytes.size >= full_read_bytes { bytes.find_last('\n') } else { none }
+  cut_line = bytes.split_off(if last_break is some(at) { at + 1 } else { bytes.size })
+  replace(edit @cut_error_line, cut_line) + bytes
 }
 
 fn parse_report(line: [u8]) -> Report? {

@@ -1,12 +1,8 @@
 import exec { FakeExec, FakeStreams, Script, ScriptStep, Scripts }
-import system { FakeLog }
 import tasks
 import ./app { Rest, Save, State, Turn }
 
-with Exec, Scripts = FakeExec.new(),
-  Net = FakeStreams.new(),
-  Log = FakeLog.new(),
-  Process = unix.FakeProcess.new()
+with Exec, Scripts = FakeExec.new(), Net = FakeStreams.new(), Process = unix.FakeProcess.new()
 
 fn with_game(steps: List<ScriptStep>) -> Processes {
   Exec.register("apps/game", Script { steps })
@@ -110,4 +106,11 @@ test "nothing more is heard from an app that's been ended, and its place is free
   expect not processes.can_add("game", none) and not processes.can_add("menu", 1)
   expect processes.can_add("menu", none) and processes.can_add("menu", 2)
   expect processes.reports_within(1s).is_empty() and processes.can_add("game", 1)
+}
+
+test "a line of errors that a full read cuts is held until its end comes" {
+  lines = "a line\n".repeat(full_read_bytes / 7)
+  var link = Link {}
+  expect link.read_errors("{lines}a ".into_bytes()) == lines.bytes
+  expect link.read_errors(copy "line\nand a prompt: ".bytes) == "a line\nand a prompt: ".bytes
 }

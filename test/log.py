@@ -128,5 +128,19 @@ def test_a_reader_gets_all_of_each_apps_errors_in_order():
             assert log.translate(bytes.maketrans(b"abcdefghij", b"0123456789"), b"0123456789") == digits
 
 
+def test_one_apps_lines_are_not_split_by_anothers():
+    for name in "ab":
+        install(name, on_save=f"""awk 'BEGIN {{
+            for (n = 0; n < 20000; n++) {{ printf "{name} %0200d\\n", n; fflush() }} }}' >&2; {SAVE}""")
+    with open("log", "w") as file, daemon("--save-time 1m", stderr=file) as process:
+        send("launch a")
+        send("overlay b")
+        process.terminate()
+        assert process.wait(20) == 0
+    with open("log") as file:
+        lines = sorted(file, key=lambda line: line[0])
+    assert lines == [f"{name} {n:0200}\n" for name in "ab" for n in range(20000)]
+
+
 install_examples()
 run_tests(globals())
