@@ -1,11 +1,13 @@
 """What the scripts share, to run the built program with real processes and look at them in /proc."""
 import contextlib
 import fcntl
+import multiprocessing
 import os
 import shutil
 import signal
 import socket
 import subprocess
+import tempfile
 import time
 
 PROGRAM = os.environ["PROGRAM"]
@@ -43,7 +45,7 @@ def wait_for(condition, what):
 def connect():
     connection = socket.socket(socket.AF_UNIX)
     connection.connect("switcher.sock")
-    connection.settimeout(20)
+    connection.settimeout(50)
     return connection
 
 
@@ -101,12 +103,19 @@ def daemon(options="", **how):
 
 
 @contextlib.contextmanager
-def loading(move, name):
-    """Sends a command whose app can't be loaded until the block ends, as if its disk had stalled."""
+def stalled(path):
+    """Keeps a file from being opened until the block ends, or for 45s, as if its disk had stalled."""
     signal.signal(signal.SIGIO, signal.SIG_IGN)
+    with open(path) as file:
+        fcntl.fcntl(file, fcntl.F_SETLEASE, fcntl.F_WRLCK)
+        yield file
+
+
+@contextlib.contextmanager
+def loading(move, name):
+    """Sends a command whose app can't be loaded until the block ends."""
     with connect() as connection:
-        with open(f"apps/{name}") as file:
-            fcntl.fcntl(file, fcntl.F_SETLEASE, fcntl.F_WRLCK)
+        with stalled(f"apps/{name}") as file:
             connection.sendall(f"{move} {name}\n".encode())
             wait_for(lambda: fcntl.fcntl(file, fcntl.F_GETLEASE) != fcntl.F_WRLCK, "it's loading")
             yield
@@ -119,3 +128,20 @@ def run_tests(names):
             began = time.monotonic()
             test()
             print(f"{name}: {time.monotonic() - began:.1f}s", flush=True)
+
+
+def run_together(cases):
+    """Runs slow cases at once, each in a folder of its own. A case is a function and its arguments."""
+    def run(check, *arguments):
+        os.chdir(tempfile.mkdtemp(dir="."))
+        install_examples()
+        check(*arguments)
+
+    fork = multiprocessing.get_context("fork")
+    runs = [fork.Process(target=run, args=case, name=f"{case[0].__name__}{case[1:]}") for case in cases]
+    for each in runs:
+        each.start()
+    for each in runs:
+        each.join()
+    failed = [each.name for each in runs if each.exitcode != 0]
+    assert not failed, failed
