@@ -810,3 +810,21 @@ test "an app's errors reach the log, up to its last words before it's ended" {
     expect daemon.wait_for_exit(1s) == 0 and daemon.stderr() == "hello\ngoodbye"
   })
 }
+
+test "the command line waits for a launch's own load, and for another that's ahead of it" {
+  (command, held_up_for, exit_code) = each(
+    ("launch game", 60s, 0),
+    ("overlay game", 60s, 0),
+    ("launch game", 70s, 3),
+    ("status", 29.9s, 0),
+    ("status", 31s, 3),
+  )
+
+  with_daemon(daemon => {
+    daemon.signal(:stop)
+    client = start_command(command)
+    wait(held_up_for)
+    daemon.signal(:cont)
+    expect client.wait_for_exit(1s) == exit_code
+  })
+}
