@@ -64,7 +64,8 @@
 - The timeline is kept in memory. It has the latest 100,000 lines, and says how many it has dropped.
   A late answer appears once, and an answer to a save that was never asked for doesn't appear.
 - Only the daemon's own user may send commands. A command has at most 4 KB, 64 clients are served at
-  a time, and one that's idle for 30 s is dropped.
+  a time, and one that's idle for 30 s before its command is whole is dropped. Waiting for a reply
+  isn't being idle.
 - At SIGTERM, SIGINT or SIGHUP the daemon goes home, refuses further switches and waits for the
   saves. Then it kills every app, and logs those that were unsaved, including any that exited during
   the wait. If the daemon is killed, its apps are killed too.

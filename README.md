@@ -46,9 +46,12 @@ The timeline has the seconds since the daemon started, the app, the transition a
 | `status`, `timeline` | Show each app's state and process ID, or the transitions |
 
 The socket is ./switcher.sock, unless you pass `--socket PATH`. The exit code is 1 if a command is
-refused or the daemon can't start, 2 for a wrong command line, and 3 if the daemon doesn't answer.
-To use the socket directly, send one command as a line, and read to the end. The last line is `ok`
-or `error: REASON`.
+refused or the daemon can't start, 2 for a wrong command line, and 3 if the daemon doesn't answer
+within 30s, or about 65s for `launch` and `overlay`. To use the socket directly, send one command as
+a line, and read to the end. The last line is `ok` or `error: REASON`, however long that takes.
+
+An app that hasn't loaded after about 30s is given up. Its launch is refused with `can't start the
+app: it didn't load in time`, and the screen stays as it was.
 
 ## States
 | State | The app is |

@@ -95,11 +95,13 @@ fn Clients.read(edit self, id: ClientId, take bytes: List<u8>) -> Request? {
   }
 
   _ = @unfinished.swap_remove(id)
+  @open.pause(id, true)  // A client that's waiting for its reply mustn't be dropped as idle.
   request
 }
 
 fn Clients.finish(edit self, id: ClientId, reply: Str) {
   _ = @unfinished.swap_remove(id)
+  @open.pause(id, false)
   _ = @open.send(id, reply)  // It only fails if the client has gone.
   @open.close(id)
 }

@@ -83,8 +83,8 @@ fn serve(socket: Path, options: Serve) -> u8 {
   0
 }
 
-fn send(socket: Path, command: Str) -> u8 {
-  reply = remote.send(socket, command) catch e {
+fn send(socket: Path, command: Str, reply_time: Duration = remote.usual_reply_time) -> u8 {
+  reply = remote.send(socket, command, reply_time) catch e {
     return match e {
       Refused(refused) => io.report(1, "switcher: {system.unquoted_line(refused.reason)}")
       error.Error(cause) => io.report(3, "switcher: no answer from the daemon: {cause}")
@@ -100,8 +100,8 @@ fn main() -> u8 {
   socket: Path = options.socket?.path() else "switcher.sock"
   match options.action {
     :serve(settings) => serve(socket, settings)
-    :launch(name) => send(socket, "launch {name}")
-    :overlay(name) => send(socket, "overlay {name}")
+    :launch(name) => send(socket, "launch {name}", remote.launch_reply_time)
+    :overlay(name) => send(socket, "overlay {name}", remote.launch_reply_time)
     :dismiss => send(socket, "dismiss")
     :home => send(socket, "home")
     :close(name) => send(socket, "close {name}")

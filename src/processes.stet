@@ -3,6 +3,7 @@
 import children
 import exec
 import streams
+import tasks
 import unix
 import ./app { AppLimit, Ticket, Work }
 import ./log
@@ -16,6 +17,8 @@ const max_queued_bytes = 64 << 10
 
 // The most that `Children` reads from a stream at a time.
 const full_read_bytes = 64 << 10
+
+pub const max_load_time = 30s
 
 pub type Report = saved(Ticket) | work(Work?) | exited(Ending)
 
@@ -49,8 +52,9 @@ pub fn why_not_executable(folder: Path, name: Str) -> CannotStart? {
   none
 }
 
-// Starts an app's program, for `add`. That takes as long as its disk does.
-pub fn load(folder: Path, name: Str) -> exec.StartResult {
+// Starts an app's program, for `add`. That takes as long as its disk does. Returns none if it's
+// given up.
+pub fn load(folder: Path, name: Str) -> exec.StartResult? {
   // An app shares no stream with the daemon, so whoever reads those can't block it or kill it.
   claim before exec.start(_, given) {
     given.input is :pipe and given.output is :pipe and given.error is :pipe
@@ -64,7 +68,8 @@ pub fn load(folder: Path, name: Str) -> exec.StartResult {
     group: :tree(0s),
   }
 
-  exec.start(command_for(folder, name), options)
+  outcome = tasks.within(max_load_time, () => exec.start(command_for(folder, name), options))
+  if take outcome is :whole(started) { started } else { none }
 }
 
 // An app that has been ended keeps its name and its room until all its processes are gone.
@@ -82,9 +87,10 @@ pub fn Processes.fit_within(self, max_apps: AppLimit?) -> Bool {
   @links.size <= limit
 }
 
-pub fn Processes.add(edit self, name: Text, take started: exec.StartResult) {
+pub fn Processes.add(edit self, name: Text, take loaded: exec.StartResult?) {
   require not @links.has(name)
 
+  started = take loaded else fail CannotStart { reason: "it didn't load in time" }
   match started {
     :started(_) => {}
     :not_runnable => fail CannotStart { reason: "it isn't a program" }

@@ -2,12 +2,16 @@
 import error
 import net
 import tasks
+import ./processes
 import ./requests { Refused }
 
-const reply_time = 30s
+pub const usual_reply_time = 30s
+
+// A launch may wait its turn as long as any command, and then has its own load to wait for.
+pub const launch_reply_time = usual_reply_time + processes.max_load_time + 5s
 
 // Sends one command, and returns the lines of its reply that come before "ok".
-pub fn send(socket: Path, command: Str) -> Text {
+pub fn send(socket: Path, command: Str, reply_time: Duration) -> Text {
   // The daemon would carry out just the first line.
   if command.has('\n') { fail Refused { reason: "a command has to be one line" } }
 
