@@ -1,10 +1,14 @@
 #!/usr/bin/env python3
 """Loads that are given up. Each takes about 30s, so they all run at once."""
+import itertools
 import os
+import shutil
 import subprocess
 import time
 
-from harness import PROGRAM, daemon, exchange, install, run_together, send, stalled, status, wait_for
+from harness import (
+    PROGRAM, connect, daemon, exchange, install, run_together, send, stalled, status, wait_for,
+)
 
 REASON = "can't start the app: it didn't load in time"
 
@@ -54,8 +58,51 @@ def check_game_saves_afterward():
         check_big_waits_for_a_new_launch()
 
 
+def children_of(pid):
+    with open(f"/proc/{pid}/task/{pid}/children") as file:
+        return file.read().split()
+
+
+def check_nothing_else_is_disturbed(stalled_file, move, has_to_wait):
+    shutil.copy("/bin/sh", "sh")
+    with open("apps/big", "w") as file:
+        file.write("#!./sh\n: > ran\nexec sleep 600\n")
+    os.chmod("apps/big", 0o755)
+    options = f"--music-turn 200ms --rest 200ms --max-apps {3 if has_to_wait else 4}"
+    with daemon(options, stderr=subprocess.DEVNULL) as process:
+        # Music misses its save, so it can't be evicted, and has turns from then on.
+        install("music", before="echo work music", on_save=":")
+        for command in ["launch music", "launch hung", "overlay game"]:
+            send(command)
+        with stalled(stalled_file), connect() as queued:
+            began = time.monotonic()
+            if has_to_wait:
+                send(f"{move} big")
+                time.sleep(2)
+                queued.sendall(b"limit\n")
+                assert queued.makefile().read() == "limit: 3\nok\n"
+                assert any(line.endswith("wait: it didn't load in time") for line in send("timeline"))
+            else:
+                assert exchange(f"{move} big") == [f"error: {REASON}"]
+            assert 29 < time.monotonic() - began < 33
+
+            for command in ["launch game", "input A", "home", "status"]:
+                send_promptly(command)
+            time.sleep(1.5)
+            assert status()["game"][0] == "frozen/saved"
+            wait_for(lambda: len(children_of(process.pid)) == len(status()), "the load is all gone")
+
+            # Each turn and each rest was on time, before, as and after the load was given up.
+            times = [float(line.split()[0]) for line in send("timeline") if "music turn" in line]
+            assert times[-1] > 31 and max(b - a for a, b in zip(times, times[1:])) < 0.7
+        check_big_waits_for_a_new_launch()
+
+
 run_together([
     (check_the_launch_is_answered, False),
     (check_the_launch_is_answered, True),
     (check_game_saves_afterward,),
+    *itertools.product(
+        [check_nothing_else_is_disturbed], ["apps/big", "sh"], ["launch", "overlay"], [False, True]
+    ),
 ])
