@@ -15,11 +15,12 @@
 8. While the limit is N, no more than N apps ever have processes, even in the middle of a switch. That
    holds from the start for `--max-apps N`, and from the reply `ok` for `limit N`. The one exception
    is an ended app's process that can't be killed, which is taken for gone after about 10 s.
-9. A close or a wait that was called off or given up never takes effect later.
+9. A close, a wait or a load that was called off or given up never takes effect later.
 10. Changing the limit never evicts more apps than it has to.
 11. When the limit changes, an app that stays open keeps its save deadline, its turn or its rest
     exactly as it was.
-12. An app never loses its save or its life because of the daemon's log.
+12. An app never loses its save or its life because of the daemon's log, or because another app failed
+    to load.
 
 ## Other rules
 - "Saved" is about the save that an app was asked for as it left the screen. A later turn neither

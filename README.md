@@ -51,7 +51,7 @@ within 30s, or about 65s for `launch` and `overlay`. To use the socket directly,
 a line, and read to the end. The last line is `ok` or `error: REASON`, however long that takes.
 
 An app that hasn't loaded after about 30s is given up. Its launch is refused with `can't start the
-app: it didn't load in time`, and the screen stays as it was.
+app: it didn't load in time`, and the screen stays as it was. That load never starts the app later.
 
 ## States
 | State | The app is |
@@ -178,6 +178,7 @@ The proofs don't cover the operating system, or reading and writing text. These 
 - that every command and report is acted on, and each report is credited to the app that made it
 - how long the daemon sleeps, that it keeps time while an app loads, and so when each signal really
   comes
+- that a load is given up in time, is answered and leaves nothing behind
 - that a name leads to the right process, and that the kernel stops its group
 - that an app's exit is noticed, and that an open app's processes aren't killed by mistake
 - that an ended app's processes all die, that they're counted until then, and that nothing more is
@@ -196,8 +197,8 @@ What really happens can differ from what's recorded:
 - While the daemon is busy, a turn or a save can overrun, and an answer can be read too late to
   count. That lasts as long as it takes to wake, to put one reply together, or to evict apps for a
   lower limit (about 0.25s for 2,000 of them).
-- After it gives up on an app that hasn't loaded in 30s, the daemon is seconds late with everything
-  for as long as that load stays stuck, so even quick saves are missed. That's bug 1 in REVIEWS.md.
+- A load is stopped by killing it. If its file comes back at that very moment, the app may run for an
+  instant. If a disk stalls so badly that a file can't even be looked up, the whole daemon waits.
 - A log that's a file on a stalled disk holds up the daemon, since Linux can't write one without waiting.
 - A process that can't be killed stops counting toward the limit after about 10s.
 

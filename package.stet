@@ -4,6 +4,7 @@ stet 55 sha384:26ddffcae810c9e652173bd82c143449b901fbec22662ef3d37be99e9c436ea6b
 limits src/main.stet
   // A limit can't name a folder of programs, so src/processes keeps to the apps folder itself.
   may run anything
+  may read /proc/thread-self/children
   may listen on $--socket, ./switcher.sock
   may connect to $--socket, ./switcher.sock
   only src/processes may use exec.any_program, programs except Exec.standard_stream

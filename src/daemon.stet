@@ -111,6 +111,9 @@ pub fn serve(socket: Path, apps_folder: Path, policy: Policy, signals: sockets.S
     children.Children.wait,
   ]
 
+  // Only a load that's given up is killed by its process ID.
+  claim never uses ProcessControl except [processes.load]
+
   // The reader of the daemon's standard error can't hold up the daemon, or reach an app.
   claim never uses Log
   claim never uses Exec.spawn except [processes.load]

@@ -2,6 +2,7 @@
 // input and writes reports on its standard output, one to a line. Its errors are passed to the log.
 import children
 import exec
+import io
 import streams
 import tasks
 import unix
@@ -18,7 +19,8 @@ const max_queued_bytes = 64 << 10
 // The most that `Children` reads from a stream at a time.
 const full_read_bytes = 64 << 10
 
-pub const max_load_time = 30s
+// This has to run out before the library's own limit of 30s does. See `load`.
+pub const max_load_time = 29.5s
 
 pub type Report = saved(Ticket) | work(Work?) | exited(Ending)
 
@@ -68,8 +70,31 @@ pub fn load(folder: Path, name: Str) -> exec.StartResult? {
     group: :tree(0s),
   }
 
-  outcome = tasks.within(max_load_time, () => exec.start(command_for(folder, name), options))
-  if take outcome is :whole(started) { started } else { none }
+  // Canceling a start only asks the process that loads the app to stop, which it can't while it's
+  // stuck. The library would then keep blocking to wait for it, and the app could yet run.
+  earlier = own_children()
+  (started, is_given_up) = tasks.race(
+    () => exec.start(command_for(folder, name), options),
+    () => {
+      if tasks.sleep(max_load_time) is not :woke { return false }
+      if earlier is some(spared) { kill_children_except(spared) }
+      true
+    },
+  )
+
+  if is_given_up { none } else { started }
+}
+
+// Returns none if the system won't say. An app's process isn't among them, but its parent is.
+fn own_children() -> Set<Int>? {
+  listing = io.read_text("/proc/thread-self/children") catch _ { return none }
+  Set.of(listing.words().filter_map(word => word.to_int()))
+}
+
+fn kill_children_except(spared: Set<Int>) {
+  for pid in own_children() else Set() {
+    if not spared.has(pid) { _ = ProcessControl.signal(pid, :kill) }
+  }
 }
 
 // An app that has been ended keeps its name and its room until all its processes are gone.

@@ -1,8 +1,12 @@
 import exec { FakeExec, FakeStreams, Script, ScriptStep, Scripts }
+import system { FakeDisk }
 import tasks
 import ./app { Rest, Save, State, Turn }
 
-with Exec, Scripts = FakeExec.new(), Net = FakeStreams.new(), Process = unix.FakeProcess.new()
+with Exec, Scripts = FakeExec.new(),
+  Net = FakeStreams.new(),
+  Fs, Disk, FileInfo, FileControl = FakeDisk.new(),
+  Process, ProcessControl = unix.FakeProcess.new()
 
 fn with_game(steps: List<ScriptStep>) -> Processes {
   Exec.register("apps/game", Script { steps })

@@ -84,7 +84,8 @@ def check_nothing_else_is_disturbed(stalled_file, move, has_to_wait):
                 assert any(line.endswith("wait: it didn't load in time") for line in send("timeline"))
             else:
                 assert exchange(f"{move} big") == [f"error: {REASON}"]
-            assert 29 < time.monotonic() - began < 33
+            took = time.monotonic() - began
+            assert 29 < took < 33, took
 
             for command in ["launch game", "input A", "home", "status"]:
                 send_promptly(command)
@@ -94,7 +95,8 @@ def check_nothing_else_is_disturbed(stalled_file, move, has_to_wait):
 
             # Each turn and each rest was on time, before, as and after the load was given up.
             times = [float(line.split()[0]) for line in send("timeline") if "music turn" in line]
-            assert times[-1] > 31 and max(b - a for a, b in zip(times, times[1:])) < 0.7
+            longest = max(b - a for a, b in zip(times, times[1:]))
+            assert times[-1] > took + 0.8 and longest < 0.7, (times[-1], longest)
         check_big_waits_for_a_new_launch()
 
 
