@@ -1,0 +1,126 @@
+#!/usr/bin/env python3
+"""However an app ends, it keeps its room and its name for just as long as it has processes."""
+import contextlib
+import ctypes
+import itertools
+import os
+import select
+import signal
+import subprocess
+import time
+
+from harness import (
+    connect, daemon, install, kernel_states, run_together, send, status, wait_for, wait_for_state,
+)
+
+PTRACE_DETACH, PTRACE_SEIZE, PTRACE_O_TRACEEXIT = 17, 0x4206, 0x40
+
+
+def ptrace(request, pid, data):
+    return ctypes.CDLL(None).ptrace(*map(ctypes.c_long, [request, pid, 0, data])) == 0
+
+
+@contextlib.contextmanager
+def slow_to_die(pid):
+    """Once the process is killed, it stays, with its memory and its files, until the block ends."""
+    assert ptrace(PTRACE_SEIZE, pid, PTRACE_O_TRACEEXIT)
+    yield
+    assert ptrace(PTRACE_DETACH, pid, 0)
+
+
+def freeze_big():
+    """Leaves big saved behind menu, and returns the IDs of its processes."""
+    install("big", before="""
+        echo $! > helper
+        setsid sh -c 'echo $$ > outsider; exec sleep 600' &
+        until [ -s outsider ]; do sleep 0.01; done""")
+    send("launch big")
+    send("launch menu")
+    wait_for_state("big", "frozen/saved")
+    pids = {"main": status()["big"][1]}
+    for kind in ["helper", "outsider"]:
+        with open(kind) as file:
+            pids[kind] = int(file.read())
+    return pids
+
+
+def check_it_is_waited_for(slow_kinds, ending, command):
+    with daemon("--max-apps 2 --save-time 1m", stderr=subprocess.DEVNULL), connect() as connection:
+        pids = freeze_big()
+        holds = [slow_to_die(pids[kind]) for kind in slow_kinds]
+        for hold in holds:
+            hold.__enter__()
+        if ending == "crash":
+            os.kill(pids["main"], signal.SIGKILL)
+            wait_for_state("big", "closed")
+        elif ending != "evict":
+            send(f"{ending} big")
+        if command == "overlay big":
+            send("limit none")
+
+        connection.sendall(f"{command}\n".encode())
+        for hold in holds:
+            assert not select.select([connection], [], [], 2)[0], "it didn't wait"
+            hold.__exit__(None, None, None)
+        assert select.select([connection], [], [], 2)[0], "it went on waiting"
+        assert not any(os.path.exists(f"/proc/{pid}") for pid in pids.values())
+        assert connection.makefile().read() == "ok\n"
+
+
+def check_it_is_given_up_on_and_named(command):
+    with open("log", "w") as log, daemon("--max-apps 2", stderr=log) as process:
+        with slow_to_die(freeze_big()["main"]):
+            began = time.monotonic()
+            send(command)
+            assert 9.5 < time.monotonic() - began < 12
+            send("launch menu")
+            process.terminate()
+            assert process.wait(3) == 0
+    with open("log") as log:
+        assert [line for line in log if "big" in line or "menu" in line] == [
+            '"big" is taken for gone, though it still has processes 10s after it ended\n'
+        ]
+
+
+def check_other_apps_carry_on():
+    install("patient", on_save='sleep 1.5; echo "saved $ticket"')
+    with daemon("--save-time 1m", stderr=subprocess.DEVNULL), connect() as connection:
+        with slow_to_die(freeze_big()["helper"]):
+            send("kill big")
+            time.sleep(1.5)
+            for command in ["kill menu", "launch menu", "launch patient", "launch menu"]:
+                began = time.monotonic()
+                send(command)
+                assert time.monotonic() - began < 1, command
+            patient = status()["patient"][1]
+            connection.sendall(b"launch big\n")
+            wait_for(lambda: kernel_states(patient) == "TT", "the app that answered is stopped")
+            assert not select.select([connection], [], [], 0)[0]
+        assert connection.makefile().read() == "ok\n"
+
+
+def check_a_child_that_the_daemon_inherited_is_no_apps():
+    # After `serve 2> >(tee log)` in a script, tee can be the daemon's child.
+    with daemon(preexec_fn=lambda: os.spawnlp(os.P_NOWAIT, "sleep", "sleep", "4")):
+        began = time.monotonic()
+        for command in ["launch menu", "kill menu", "launch menu"]:
+            send(command)
+        assert time.monotonic() - began < 2
+
+
+SLOW_KINDS = [["main"], ["helper"], ["outsider"], ["main", "outsider"], ["outsider", "main"]]
+ENDINGS = ["evict", "close", "kill", "crash"]
+COMMANDS = ["limit 1", "overlay game", "overlay big"]
+for ending in ENDINGS:
+    run_together([
+        (check_it_is_waited_for, kinds, ending, command)
+        for kinds, command in itertools.product(SLOW_KINDS, COMMANDS)
+        # An app isn't evicted for itself, and hasn't crashed until its main process is gone.
+        if (ending, command) != ("evict", "overlay big") and not (ending == "crash" and "main" in kinds)
+    ])
+run_together([
+    (check_it_is_given_up_on_and_named, "limit 1"),
+    (check_it_is_given_up_on_and_named, "overlay game"),
+    (check_other_apps_carry_on,),
+    (check_a_child_that_the_daemon_inherited_is_no_apps,),
+])
