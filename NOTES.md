@@ -14,13 +14,15 @@
    that's off the screen and made its latest save in time.
 8. While the limit is N, no more than N apps ever have processes, even in the middle of a switch. That
    holds from the start for `--max-apps N`, and from the reply `ok` for `limit N`. The one exception
-   is an ended app's process that can't be killed, which is taken for gone after about 10 s.
+   is an ended app's process that's still there after about 10 s, which is taken for gone.
 9. A close, a wait or a load that was called off or given up never takes effect later.
 10. Changing the limit never evicts more apps than it has to.
 11. When the limit changes, an app that stays open keeps its save deadline, its turn or its rest
     exactly as it was.
 12. An app never loses its save or its life because of the daemon's log, or because another app failed
     to load.
+13. An app that has ended, in any way, keeps its room and its name until its processes are gone, or
+    about 10 s have passed.
 
 ## Other rules
 - "Saved" is about the save that an app was asked for as it left the screen. A later turn neither
@@ -70,4 +72,5 @@
 - At SIGTERM, SIGINT or SIGHUP the daemon goes home, refuses further switches and waits for the
   saves. Then it kills every app, and logs those that were unsaved, including any that exited during
   the wait. If the daemon is killed, its apps are killed too.
-- The daemon doesn't wait to send replies as it exits, so a last command may get no answer.
+- The daemon doesn't wait to send replies as it exits, so a last command may get no answer. Nor does
+  it wait more than about 1 s for the apps that it has killed to be gone.

@@ -72,7 +72,10 @@ An app is *safe* if it's `frozen/saved` or `background/saved`. `close` ends a sa
 refuses one that missed its save. Any other leaves the screen, and ends if it answers its save in
 time. If it misses, the close is given up, and bringing it back first calls the close off.
 
-Ending an app kills everything that it started, and a later launch starts a new process.
+Ending an app kills everything that it started, and a later launch starts a new process. The app
+keeps its room and its name until its processes are gone, so a launch or a `limit N` that needs them
+waits. After about 10s they're taken for gone, and the log names the app. The log's earlier line, that
+`some processes in a child's tree didn't exit in time`, only means that they've taken a second.
 
 ## Making room
 `--max-apps N` limits how many apps aren't closed. When `launch` or `overlay` names a closed app at
@@ -200,9 +203,11 @@ What really happens can differ from what's recorded:
 - A load is stopped by killing it. If its file comes back at that very moment, the app may run for an
   instant. If a disk stalls so badly that a file can't even be looked up, the whole daemon waits.
 - A log that's a file on a stalled disk holds up the daemon, since Linux can't write one without waiting.
-- A process that can't be killed stops counting toward the limit after about 10s.
+- An ended app's process stops counting toward the limit after about 10s, even if it's still there.
+  Until then, if several apps are slow to die at once, one may be kept waiting for another's
+  processes, and be named in the log for them.
 
 ## The code
 The rules are in src/app.stet (one app), src/roster.stet (all of them), src/room.stet (whom to
 evict) and src/switcher.stet (the screen, closing, waiting and the limit). src/daemon.stet joins them
-to the socket (src/clients.stet), the processes (src/processes.stet) and the log (src/log.stet).
+to the socket (src/clients.stet), the processes (src/processes.stet, src/orphans.stet) and the log (src/log.stet).

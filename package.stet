@@ -7,5 +7,6 @@ limits src/main.stet
   may read /proc/thread-self/children
   may listen on $--socket, ./switcher.sock
   may connect to $--socket, ./switcher.sock
-  only src/processes may use exec.any_program, programs except Exec.standard_stream
+  only src/processes may use exec.any_program
+  only src/processes, src/orphans may use programs except Exec.standard_stream
   only src/log may use Exec.standard_stream

@@ -391,13 +391,14 @@ fn Daemon.start(edit self, name: Text) {
   claim keeps_the_room(old @switcher, @switcher)
 
   // It only loads once the apps that were ended to make way for it are really gone.
-  claim before processes.load(_, loaded) {
+  claim before processes.load(_, loaded, _) {
     last Processes.can_add(_, asked, limit) returned true
       and asked == loaded
       and limit == old @switcher.roster.policy.max_apps
       and Processes.add never called
   }
 
+  deadline = Clock.monotonic() + processes.max_load_time
   loop {
     invariant keeps_the_room(old @switcher, @switcher)
 
@@ -407,7 +408,8 @@ fn Daemon.start(edit self, name: Text) {
   }
 
   folder = copy @apps_folder
-  (_, started) = tasks.race(() => @tend_apps(), () => processes.load(folder, name))
+  time_left = deadline - Clock.monotonic()
+  (_, started) = tasks.race(() => @tend_apps(), () => processes.load(folder, name, time_left))
   @handle_reports()
   @processes.add(name, started)
 }

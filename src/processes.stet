@@ -8,6 +8,7 @@ import tasks
 import unix
 import ./app { AppLimit, Ticket, Work }
 import ./log
+import ./orphans { Orphans }
 import ./roster { Ending, Transition }
 
 // No report is this long. Other output, of any length, is skipped.
@@ -22,6 +23,10 @@ const full_read_bytes = 64 << 10
 // This has to run out before the library's own limit of 30s does. See `load`.
 pub const max_load_time = 29.5s
 
+// How long an ended app's processes are waited for, and how often its orphans are looked at.
+const max_dying_time = 10s
+const orphan_interval = 20ms
+
 pub type Report = saved(Ticket) | work(Work?) | exited(Ending)
 
 pub data CannotStart { reason: Text }
@@ -31,16 +36,19 @@ type Link {
   cut_error_line: List<u8> = [],
   // A notice that didn't fit in the queue. Each replaces the last, so only the latest is kept.
   unsent: Text? = none,
-  // The rules have closed the app, so nothing more is reported of this process, not even its exit.
-  is_ended: Bool = false,
+  // When the app was closed. Nothing more is reported of this process then, not even its exit.
+  ended: MonotonicTime? = none,
+  // The library has nothing more to tell of it, so only its orphans can be left.
+  has_exited: Bool = false,
 }
 
 pub type Processes {
   running: children.Children<Text> = children.Children<Text>.new(max_queued_bytes),
-  links: Map<Text, Link> = Map(),
+  links: Map<Text, Link> = Map(),  // each app that may have processes
+  orphans: Orphans,
 }
 
-pub fn Processes.new() -> Processes { Processes {} }
+pub fn Processes.new() -> Processes { Processes { orphans: Orphans.new() } }
 
 fn command_for(folder: Path, name: Str) -> Command {
   // As a Path, the name can only choose among the programs in the folder.
@@ -56,7 +64,7 @@ pub fn why_not_executable(folder: Path, name: Str) -> CannotStart? {
 
 // Starts an app's program, for `add`. That takes as long as its disk does. Returns none if it's
 // given up.
-pub fn load(folder: Path, name: Str) -> exec.StartResult? {
+pub fn load(folder: Path, name: Str, time_left: Duration = max_load_time) -> exec.StartResult? {
   // An app shares no stream with the daemon, so whoever reads those can't block it or kill it.
   claim before exec.start(_, given) {
     given.input is :pipe and given.output is :pipe and given.error is :pipe
@@ -76,8 +84,8 @@ pub fn load(folder: Path, name: Str) -> exec.StartResult? {
   (started, is_given_up) = tasks.race(
     () => exec.start(command_for(folder, name), options),
     () => {
-      if tasks.sleep(max_load_time) is not :woke { return false }
-      if earlier is some(spared) { kill_children_except(spared) }
+      if tasks.sleep(time_left) is not :woke { return false }
+      if earlier is some(pids) { kill_new_child(pids) }
       true
     },
   )
@@ -91,9 +99,10 @@ fn own_children() -> Set<Int>? {
   Set.of(listing.words().filter_map(word => word.to_int()))
 }
 
-fn kill_children_except(spared: Set<Int>) {
+fn kill_new_child(earlier: Set<Int>) {
+  :ok(adopted) = Exec.adopted() else return
   for pid in own_children() else Set() {
-    if not spared.has(pid) { _ = ProcessControl.signal(pid, :kill) }
+    if not earlier.has(pid) and not adopted.has(pid) { _ = ProcessControl.signal(pid, :kill) }
   }
 }
 
@@ -115,7 +124,13 @@ pub fn Processes.fit_within(self, max_apps: AppLimit?) -> Bool {
 pub fn Processes.add(edit self, name: Text, take loaded: exec.StartResult?) {
   require not @links.has(name)
 
-  started = take loaded else fail CannotStart { reason: "it didn't load in time" }
+  started = take loaded else {
+    // The process that was stuck is an orphan now, and may be as slow to die as any.
+    @links[name] = Link { ended: Clock.monotonic(), has_exited: true }
+    @orphans.watch(name)
+    fail CannotStart { reason: "it didn't load in time" }
+  }
+
   match started {
     :started(_) => {}
     :not_runnable => fail CannotStart { reason: "it isn't a program" }
@@ -197,7 +212,8 @@ fn Processes.signal_group(edit self, name: Text, signal: unix.SignalKind) {
 
 fn Processes.kill(edit self, name: Text) {
   edit link = @links.get(name) else return  // It has exited by itself.
-  link.is_ended = true
+  if link.ended is not none { return }
+  link.ended = Clock.monotonic()
   @running.stop(name)
 }
 
@@ -213,7 +229,10 @@ pub fn Processes.send_input(edit self, name: Text, button: Str) -> Bool {
 }
 
 // Waits for something to report. Canceling it loses nothing.
-pub fn Processes.wait(edit self) { @running.wait() }
+pub fn Processes.wait(edit self) {
+  has_orphans = @links.any((_, link) => link.has_exited)
+  tasks.limit_waits(if has_orphans { orphan_interval } else { forever }, () => @running.wait())
+}
 
 pub fn Processes.take_reports(edit self) -> List<(Text, Report)> {
   var reports = List<(Text, Report)>()
@@ -221,26 +240,52 @@ pub fn Processes.take_reports(edit self) -> List<(Text, Report)> {
     match take event {
       :output(name, bytes) => {
         edit link = @links.get(name) else panic("each child has a link")
-        if link.is_ended { continue }
+        if link.ended is not none { continue }
         for report in link.read(bytes) { reports.push((name, report)) }
       }
       :writable(name) => if @links[name].unsent.take() is some(notice) { @notify(name, notice) }
       :error(name, bytes) => log.pass_on(name, @links[name].read_errors(bytes))
       :exited(name, result) => {
-        link = @links.swap_remove(name) else panic("each child has a link")
-        log.pass_on(name, link.cut_error_line)
-        if not link.is_ended { reports.push((name, :exited(ending_of(result.status)))) }
+        edit link = @links.get(name) else panic("each child has a link")
+        log.pass_on(name, replace(edit link.cut_error_line, []))
+        if link.ended is none { reports.push((name, :exited(ending_of(result.status)))) }
+        link.ended = link.ended else Clock.monotonic()
+        link.has_exited = true
+        @orphans.watch(name)
       }
     }
   }
 
+  if @links.any((_, link) => link.has_exited) { @forget_those_gone() }
   reports
 }
 
-// Returns once they're gone, by when all their errors have been passed to the log.
+fn Processes.forget_those_gone(edit self) {
+  @orphans.look(() => @links.filter_map((name, link) => {
+    is_tracked = @running.child(name) is some(child) and not Exec.has_ended(child)
+    if is_tracked or link.has_exited { none } else { name }
+  }))
+
+  now = Clock.monotonic()
+  exited: List<Text> =
+    @links.filter_map((name, link) => if link.has_exited { copy name } else { none })
+  for name in exited {
+    if @orphans.may_be_left_by(name) {
+      if @links[name].ended is some(ended) and now - ended < max_dying_time { continue }
+      log.line(
+        "{name} is taken for gone, though it still has processes {max_dying_time} after it ended"
+      )
+      @orphans.forget(name)
+    }
+
+    _ = @links.swap_remove(name)
+  }
+}
+
+// Returns once all their errors have been passed to the log.
 pub fn Processes.kill_all(edit self) {
   for name in @links.keys() { @kill(name) }
-  while not @links.is_empty() {
+  while not @running.is_empty() {
     @wait()
     _ = @take_reports()
   }

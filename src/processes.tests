@@ -118,3 +118,16 @@ test "a line of errors that a full read cuts is held until its end comes" {
   expect link.read_errors("{lines}a ".into_bytes()) == lines.bytes
   expect link.read_errors(copy "line\nand a prompt: ".bytes) == "a line\nand a prompt: ".bytes
 }
+
+test "an ended app keeps its place while its orphan lives, but for no more than 10s" {
+  (lifetime, kept_for) = each((3s, 3s), (1h, 10s))
+  Exec.orphans.push(exec.Orphan { pid: 7, is_running: true })  // The daemon began with this one.
+  var processes = with_game([:read_to_end])
+  processes.follow([saving, :closed])
+  Exec.orphans.push(exec.Orphan { pid: 8, is_running: true })
+  _ = processes.reports_within(kept_for - 100ms)
+  expect not processes.can_add("game", none) and not processes.can_add("menu", 1)
+
+  Exec.orphans[1].is_running = lifetime > kept_for
+  expect processes.reports_within(200ms).is_empty() and processes.can_add("game", 1)
+}
