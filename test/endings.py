@@ -1,7 +1,5 @@
 #!/usr/bin/env python3
 """However an app ends, it keeps its room and its name for just as long as it has processes."""
-import contextlib
-import ctypes
 import itertools
 import os
 import select
@@ -10,22 +8,9 @@ import subprocess
 import time
 
 from harness import (
-    connect, daemon, install, kernel_states, run_together, send, status, wait_for, wait_for_state,
+    connect, daemon, install, kernel_states, run_together, send, slow_to_die, status, wait_for,
+    wait_for_state,
 )
-
-PTRACE_DETACH, PTRACE_SEIZE, PTRACE_O_TRACEEXIT = 17, 0x4206, 0x40
-
-
-def ptrace(request, pid, data):
-    return ctypes.CDLL(None).ptrace(*map(ctypes.c_long, [request, pid, 0, data])) == 0
-
-
-@contextlib.contextmanager
-def slow_to_die(pid):
-    """Once the process is killed, it stays, with its memory and its files, until the block ends."""
-    assert ptrace(PTRACE_SEIZE, pid, PTRACE_O_TRACEEXIT)
-    yield
-    assert ptrace(PTRACE_DETACH, pid, 0)
 
 
 def freeze_big():

@@ -1,8 +1,14 @@
 #!/usr/bin/env python3
 """An app is closed when its process exits, and not before, whatever becomes of its streams."""
+import contextlib
+import itertools
+import os
+import subprocess
 import time
 
-from harness import daemon, exchange, install, run_together, send, status
+from harness import (
+    daemon, exchange, install, run_together, send, slow_to_die, status, wait_for, wait_for_state,
+)
 
 
 def check_an_app_whose_output_is_held_gives_up_its_room():
@@ -19,4 +25,57 @@ def check_an_app_whose_output_is_held_gives_up_its_room():
             assert send("status")[0] == "focus: game"
 
 
-run_together([(check_an_app_whose_output_is_held_gives_up_its_room,)])
+def time_its_exit():
+    open("go", "w").close()
+    began = time.monotonic()
+    wait_for_state("quit", "closed")
+    assert send("timeline")[-1].endswith("quit exited with code 3")
+    return time.monotonic() - began
+
+
+def check_only_its_exit_closes_it(closed, held):
+    install("quit", before=f"""
+        kill $!
+        until [ -e held ]; do sleep 0.05; done
+        echo last words >&2
+        exec {" ".join(f"{number}>&-" for number in closed)}
+        until [ -e go ]; do sleep 0.05; done
+        exit 3""")
+    with open("log", "w") as log, daemon("--max-apps 1", stderr=log), contextlib.ExitStack() as stack:
+        send("launch quit")
+        pid = status()["quit"][1]
+        streams = [stack.enter_context(open(f"/proc/{pid}/fd/{n}", "w" if n else "r")) for n in held]
+        if (closed, held) == ((0,), (1,)):  # This one goes on writing, too.
+            stack.enter_context(writer := subprocess.Popen(["yes"], stdout=streams[0]))
+            stack.callback(writer.kill)
+        open("held", "w").close()
+        time.sleep(0.5)
+        exchange("input A")
+        time.sleep(1)
+        assert status() == {"quit": ("foreground", pid)}
+
+        assert time_its_exit() < 1
+        send("launch game")
+        assert send("status")[0] == "focus: game"
+    with open("log") as log:
+        assert log.read() == "last words\n"
+
+
+def check_a_helper_that_is_slow_to_die_does_not_keep_it_open():
+    install("quit", before="echo $! > helper; until [ -e go ]; do sleep 0.05; done; exit 3")
+    with daemon(stderr=subprocess.DEVNULL):
+        send("launch quit")
+        wait_for(lambda: os.path.exists("helper") and os.path.getsize("helper"), "it has a helper")
+        with open("helper") as file, slow_to_die(int(file.read())):
+            took = time_its_exit()
+            print(took)
+            assert took < 1.5  # README.md gives this limit.
+
+
+run_together([
+    (check_an_app_whose_output_is_held_gives_up_its_room,),
+    (check_a_helper_that_is_slow_to_die_does_not_keep_it_open,),
+])
+SUBSETS = [each for size in range(4) for each in itertools.combinations([0, 1, 2], size)]
+for held in SUBSETS:
+    run_together([(check_only_its_exit_closes_it, closed, held) for closed in SUBSETS])

@@ -1,5 +1,6 @@
 """What the scripts share, to run the built program with real processes and look at them in /proc."""
 import contextlib
+import ctypes
 import fcntl
 import multiprocessing
 import os
@@ -22,6 +23,8 @@ while read -r notice ticket _; do
 done
 """
 SAVE = 'echo "saved $ticket"'
+
+PTRACE_DETACH, PTRACE_SEIZE, PTRACE_O_TRACEEXIT = 17, 0x4206, 0x40
 
 
 def install(name, before="", on_save=SAVE):
@@ -120,6 +123,18 @@ def loading(move, name):
             wait_for(lambda: fcntl.fcntl(file, fcntl.F_GETLEASE) != fcntl.F_WRLCK, "it's loading")
             yield
         connection.makefile().read()
+
+
+def ptrace(request, pid, data):
+    return ctypes.CDLL(None).ptrace(*map(ctypes.c_long, [request, pid, 0, data])) == 0
+
+
+@contextlib.contextmanager
+def slow_to_die(pid):
+    """Once the process is killed, it stays, with its memory and its files, until the block ends."""
+    assert ptrace(PTRACE_SEIZE, pid, PTRACE_O_TRACEEXIT)
+    yield
+    assert ptrace(PTRACE_DETACH, pid, 0)
 
 
 def run_tests(names):
