@@ -23,6 +23,8 @@
     to load.
 13. An app that has ended, in any way, keeps its room and its name until its processes are gone, or
     about 10 s have passed.
+14. An app that has exited is never left holding the focus or its room, whoever holds its streams. Only
+    its own helpers can keep its room, as they die (rule 13).
 
 ## Other rules
 - "Saved" is about the save that an app was asked for as it left the screen. A later turn neither
@@ -57,6 +59,7 @@
 - An app's saves go on being numbered from where its last process left off.
 - The app in front can't be opened as its own overlay. Launching the overlay's app brings it to the front.
 - If an overlay exits, the app under it gets the focus. If that app exits, the overlay stays open.
+- An app that only closes its streams stays open.
 - When an app's main process exits, everything that it started is killed, even outside its group.
 - An app that can't be signaled is closed. So is one that reads the daemon's terminal or changes its
   modes. The timeline only says that it "ended".

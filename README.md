@@ -203,6 +203,8 @@ What really happens can differ from what's recorded:
 - A load is stopped by killing it. If its file comes back at that very moment, the app may run for an
   instant. If a disk stalls so badly that a file can't even be looked up, the whole daemon waits.
 - A log that's a file on a stalled disk holds up the daemon, since Linux can't write one without waiting.
+- An app that exits is closed at once, unless it leaves a helper that's slow to die. Then it's closed
+  just over 1s after its exit, since Stet's library keeps the exit code back for that long.
 - An ended app's process stops counting toward the limit after about 10s, even if it's still there.
   Until then, if several apps are slow to die at once, one may be kept waiting for another's
   processes, and be named in the log for them.

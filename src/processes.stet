@@ -137,7 +137,9 @@ pub fn Processes.add(edit self, name: Text, take loaded: exec.StartResult?) {
     :failed(cause) => fail CannotStart { reason: "{cause}" }
   }
 
-  if not @running.add(name, started) { panic("each child has a link") }
+  // What's in its pipes at its exit is still read, but a stranger who holds them isn't waited for.
+  stop = exec.StopOptions { read_after: 0s }
+  if not @running.add(name, started, stop: stop) { panic("each child has a link") }
   @links[name] = Link {}
 }
 

@@ -68,7 +68,6 @@ def check_a_helper_that_is_slow_to_die_does_not_keep_it_open():
         wait_for(lambda: os.path.exists("helper") and os.path.getsize("helper"), "it has a helper")
         with open("helper") as file, slow_to_die(int(file.read())):
             took = time_its_exit()
-            print(took)
             assert took < 1.5  # README.md gives this limit.
 
 
