@@ -66,7 +66,10 @@ fn write(stream: net.ConnId, piece: [u8]) {
   while Net.write_some(stream, piece[at..]) is :sent(count) {
     at += count
     if count > 0 { progressed.wake_all() }
-    if at == piece.size or Net.wait_for_any([], [stream]) is not :ready(_) { return }
+    if at == piece.size or tasks.is_canceled() { return }
+
+    // A busy daemon is slow to hear that there's room, so it also tries whenever more is added.
+    _ = tasks.cancel_on_wake(added, () => Net.wait_for_any([], [stream]))
   }
 }
 
