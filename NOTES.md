@@ -42,7 +42,7 @@
 - While an app loads, the screen stays as it was, and saves and turns keep their times. Other
   commands, and a signal to stop, wait until it has loaded or been given up on, after about 30 s.
 - An app that's ended is `closed` at once. A launch that needs its room or its name waits until its
-  processes are gone, which counts as part of loading.
+  processes are gone, which counts as part of its 30 s to load.
 - If too few apps are safe, `limit N` is refused and evicts nothing. It doesn't wait for a save that's
   under way.
 - The reply to `limit N` waits until at most N apps have processes. Other commands and a signal to

@@ -51,7 +51,7 @@ within 30s, or about 65s for `launch` and `overlay`. To use the socket directly,
 a line, and read to the end. The last line is `ok` or `error: REASON`, however long that takes.
 
 An app that hasn't loaded after about 30s is given up. Its launch is refused with `can't start the
-app: it didn't load in time`, and the screen stays as it was. That load never starts the app later.
+app: it didn't load in time`, and the screen stays as it was. That load never starts it later.
 
 ## States
 | State | The app is |
@@ -126,8 +126,8 @@ plain `timeout` take them out of it, and `timeout --foreground` doesn't.
 
 ## The log
 The daemon's standard error has its own messages and each app's errors, in that app's order. An app
-writes those to a pipe that the daemon empties, so it never waits for the log's reader or notices that
-the reader has gone. What can't be delivered is dropped, with no mark in the log:
+writes those to a pipe that the daemon empties, so it never waits for the log's reader or notices
+that the reader has gone. What can't be delivered is dropped, with no mark in the log:
 - whatever comes while the reader has gone, or the log's disk is full
 - an app's new errors, while 8 MB of its earlier ones wait for the reader. That limit is lower if
   others are behind too, since they share 16 MB
@@ -174,7 +174,7 @@ These are proved of how the daemon acts on those rules:
   `limit N` only succeeds once it counts at most N.
 - A state is only labeled `frozen/saved` or `background/saved` if it's recorded as saved.
 - A button press is only sent to the app that has the focus.
-- An app is started with three pipes of its own, and none of the daemon's standard streams.
+- An app's standard streams are pipes, and never the daemon's own.
 
 The proofs don't cover the operating system, or reading and writing text. These are only tested:
 - reading the options and their defaults, the commands and the apps' reports
@@ -183,7 +183,8 @@ The proofs don't cover the operating system, or reading and writing text. These 
   comes
 - that a load is given up in time, is answered and leaves nothing behind
 - that a name leads to the right process, and that the kernel stops its group
-- that an app's exit is noticed, and that an open app's processes aren't killed by mistake
+- that an app's exit is noticed whoever holds its streams, and that an open app's processes aren't
+  killed by mistake
 - that an ended app's processes all die, that they're counted until then, and that nothing more is
   heard from them
 - that a name is an executable file before an app is evicted for it, and that a waiting app starts
@@ -192,6 +193,7 @@ The proofs don't cover the operating system, or reading and writing text. These 
 - the socket, the notices, the rest of the timeline's and the status's text, and stopping the daemon
 
 The tests use a model, simulated apps and time, and real processes whose states are read from /proc.
+slow/big_app.py takes every core, so it's run by hand.
 That the command line's times are at least 1ms, and any limit at least 1, is checked at run time.
 
 What really happens can differ from what's recorded:
@@ -202,7 +204,8 @@ What really happens can differ from what's recorded:
   lower limit (about 0.25s for 2,000 of them).
 - A load is stopped by killing it. If its file comes back at that very moment, the app may run for an
   instant. If a disk stalls so badly that a file can't even be looked up, the whole daemon waits.
-- A log that's a file on a stalled disk holds up the daemon, since Linux can't write one without waiting.
+- Two kinds of log can still hold up the daemon, and so cost a save: a file on a stalled disk, and a
+  terminal that's set to stop background jobs that write to it (`stty tostop`).
 - An app that exits is closed at once, unless it leaves a helper that's slow to die. Then it's closed
   just over 1s after its exit, since Stet's library keeps the exit code back for that long.
 - An ended app's process stops counting toward the limit after about 10s, even if it's still there.
@@ -212,4 +215,5 @@ What really happens can differ from what's recorded:
 ## The code
 The rules are in src/app.stet (one app), src/roster.stet (all of them), src/room.stet (whom to
 evict) and src/switcher.stet (the screen, closing, waiting and the limit). src/daemon.stet joins them
-to the socket (src/clients.stet), the processes (src/processes.stet, src/orphans.stet) and the log (src/log.stet).
+to the socket (src/clients.stet), the processes (src/processes.stet, src/orphans.stet) and the log
+(src/log.stet).
