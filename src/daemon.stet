@@ -102,6 +102,7 @@ pub fn serve(socket: Path, apps_folder: Path, policy: Policy, signals: sockets.S
   claim never uses Processes.carry_out except [Daemon.carry_out]
   claim never uses Processes.signal_group except [Processes.carry_out]
   claim never uses Processes.kill except [Processes.carry_out, Processes.kill_all]
+  claim never uses Processes.kill_all except [Daemon.close_apps]
 
   // Nothing else signals an app, but for the library as it cleans up after one.
   claim never uses Exec.signal except [
