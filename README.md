@@ -196,6 +196,7 @@ The tests use a model, simulated apps and time, and real processes whose states 
 slow/big_app.py takes every core, so it's run by hand.
 That the command line's times are at least 1ms, and any limit at least 1, is checked at run time.
 
+## Limits
 What really happens can differ from what's recorded:
 - It isn't a sandbox. A process isn't held frozen if it leaves its app's group, or if anything sends
   it SIGCONT, even its own timer. An app that reads the daemon's terminal is ended without a save.
@@ -211,6 +212,11 @@ What really happens can differ from what's recorded:
 - An ended app's process stops counting toward the limit after about 10s, even if it's still there.
   Until then, if several apps are slow to die at once, one may be kept waiting for another's
   processes, and be named in the log for them.
+- A command that exited with 3 may still be carried out later, once the daemon gets to it.
+- A command that's sent during a load, on a connection opened before it, can be carried out although
+  a signal to stop came first.
+- Each app is watched by another process that runs the daemon's program, and kills the app's helpers
+  if the daemon dies. So `kill -9` of every process that `pidof` finds leaves those helpers running.
 
 ## The code
 The rules are in src/app.stet (one app), src/roster.stet (all of them), src/room.stet (whom to

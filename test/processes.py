@@ -28,7 +28,7 @@ def test_the_whole_group_freezes_and_thaws():
 
 
 def test_a_helper_is_only_frozen_if_it_stays_in_the_group():
-    # Plain `timeout` makes a group of its own. NOTES.md gives this limit, in rule 5.
+    # Plain `timeout` makes a group of its own. README.md gives this limit.
     helper = "sh -c 'echo $PPID > {}; exec sleep 600' &"
     install("timed", before=f"""
         timeout --foreground 600 {helper.format("insider")}
