@@ -95,7 +95,7 @@ fn send(socket: Path, command: Str, reply_time: Duration = remote.usual_reply_ti
   0
 }
 
-fn main() -> u8 {
+pub fn main() -> u8 {
   options = cli.read<Options>("switcher") catch e { return cli.report(e) }
   socket: Path = options.socket?.path() else "switcher.sock"
   match options.action {
