@@ -1,19 +1,11 @@
-import server/scenarios { wait }
+import server/scenarios
+import ./scenes/helpers { exchange }
 
 with scenarios
 
-// Sends a command after this long on an open connection, and returns the whole reply.
-fn exchange_after(delay: Duration) -> Text {
-  {
-    connection = net.connect_at("switcher.sock")
-    wait(delay)
-    connection.add("home\n")
-    var reply = ""
-    while connection.next() is some(bytes) { reply.add(bytes.utf8_lossy()) }
-    reply
-  } catch e {
-    "no reply: {e}"
-  }
+// The client leaves its side open, as the command line does.
+fn go_home_after(delay: Duration) -> Text {
+  exchange("home\n", delay, stops_sending: false) catch e { "no reply: {e}" }
 }
 
 // Takes this long over each command, as the daemon does over a load.
@@ -31,7 +23,7 @@ test "every command gets its reply, however long it and those before it take" (s
     var clients = Clients.listen("switcher.sock") catch _ { panic("it can't listen") }
     (_, replies) = tasks.race(
       () => clients.serve_slowly(Duration.from_seconds(seconds)),
-      () => tasks.map([1s, 1s, 20s], delay => exchange_after(delay)),
+      () => tasks.map([1s, 1s, 20s], delay => go_home_after(delay)),
     )
 
     expect replies == ["ok\n", "ok\n", "ok\n"]
@@ -41,7 +33,7 @@ test "every command gets its reply, however long it and those before it take" (s
 test "a client that sends no command is still dropped" {
   scenarios.run(() => 0, autostart: false, () => {
     var clients = Clients.listen("switcher.sock") catch _ { panic("it can't listen") }
-    (_, reply) = tasks.race(() => clients.serve_slowly(0s), () => exchange_after(31s))
+    (_, reply) = tasks.race(() => clients.serve_slowly(0s), () => go_home_after(31s))
     expect reply != "ok\n"
   })
 }

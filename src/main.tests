@@ -47,6 +47,13 @@ test "a limit has to be a whole number that's at least 1, or none" {
   })
 }
 
+test "--max-apps has to be a whole number that's at least 1" {
+  value = each("0", "-1", "1.5", "many")
+  with_daemon(_ => {
+    expect run_command("serve --apps apps --max-apps {value}").exit_code == 2
+  })
+}
+
 test "a second daemon leaves the first one's socket alone" {
   with_daemon(_ => {
     expect run_command("serve --apps apps").exit_code == 1

@@ -18,9 +18,13 @@ pub fn saver(delays: [Duration]) -> Script {
   Script { steps: steps + [:read_to_end] }
 }
 
+// An app that asks for turns, and saves at once.
 pub fn worker(work: Str) -> Script {
   Script { steps: [ScriptStep.stdout("work {work}\n")] + saver([0s]).steps }
 }
+
+// An app that asks for turns, and never saves.
+pub fn greedy(work: Str) -> Script { Script { steps: [:stdout("work {work}\n"), :read_to_end] } }
 
 pub fn with_daemon(options: Str = "", scene: fn(HostProcess)) {
   scenarios.run(main.main, autostart: false, () => {
@@ -36,18 +40,15 @@ pub fn with_daemon(options: Str = "", scene: fn(HostProcess)) {
   })
 }
 
-// Sends these bytes on the socket, and returns the whole reply.
-pub fn exchange(sent: Str) -> Text {
-  {
-    connection = net.connect_at("switcher.sock")
-    connection.add(sent)
-    Net.shutdown(connection)
-    var reply = ""
-    while connection.next() is some(bytes) { reply.add(bytes.utf8_lossy()) }
-    reply
-  } catch e {
-    panic("no reply: {e}")
-  }
+// Connects to the socket, sends these bytes after the delay, and returns the whole reply.
+pub fn exchange(sent: Str, delay: Duration = 0s, stops_sending: Bool = true) -> Text {
+  connection = net.connect_at("switcher.sock")
+  if delay > 0s { wait(delay) }
+  connection.add(sent)
+  if stops_sending { Net.shutdown(connection) }
+  var reply = ""
+  while connection.next() is some(bytes) { reply.add(bytes.utf8_lossy()) }
+  reply
 }
 
 pub fn play(commands: [Str]) {

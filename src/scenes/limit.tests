@@ -36,27 +36,25 @@ test "a lower limit evicts apps in the usual order, and then holds for new ones"
   })
 }
 
-test "a lower limit is refused until enough apps are safe" {
+test "a lower limit is refused until enough apps are safe, and doesn't wait for a save" {
+  // Game is saving in both, and in the second menu is safe already.
+  (names, delay, later) = each(
+    ("game menu", 0s, "focus: menu, game frozen/saved, menu foreground"),
+    ("menu game hung", 100ms, "focus: hung, menu frozen/saved, game frozen/saved, hung foreground"),
+  )
+
   with_daemon(_ => {
-    play(["launch menu", "launch game", "launch hung"])
-    wait(100ms)
+    for name in names.words() { play(["launch {name}"]) }
+    wait(delay)
     before = story()
     expect run_command("limit 1") == refusal("too few apps are safe to evict for a limit of 1")
     expect story() == before and run_command("limit").stdout == "limit: none\n"
     wait(1s)
-    play(["limit 1"])
-    expect summary() == "focus: hung, hung foreground"
-  })
-}
+    expect summary() == later
 
-test "a lower limit doesn't wait for a save that's under way" {
-  with_daemon(_ => {
-    play(["launch game", "launch menu"])
-    expect run_command("limit 1") == refusal("too few apps are safe to evict for a limit of 1")
-    expect run_command("limit").stdout == "limit: none\n"
-    wait(1s)
-    expect summary() == "focus: menu, game frozen/saved, menu foreground"
     play(["limit 1"])
+    front = names.cut_last(' ').1 else panic("there are several")
+    expect summary() == "focus: {front}, {front} foreground"
     expect story().ends_with("game frozen/saved -> closed evicted to lower the limit to 1")
   })
 }

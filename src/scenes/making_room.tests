@@ -42,9 +42,6 @@ test "there's no room if no app is safe, saving or leaving" {
     before = story()
     expect run_command("overlay menu") == refusal("no room for menu")
     expect story() == before and Exec.calls.size == 2
-    for limit in ["0", "-1", "1.5", "many"] {
-      expect run_command("serve --apps apps --max-apps {limit}").exit_code == 2
-    }
   })
 }
 

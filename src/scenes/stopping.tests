@@ -2,7 +2,7 @@
 import exec { Script, ScriptStep }
 import unix
 import server/scenarios { CommandResult, run_command, wait }
-import ./helpers { exchange, play, refusal, story, with_daemon }
+import ./helpers { exchange, greedy, play, refusal, story, with_daemon }
 
 with scenarios
 
@@ -57,7 +57,7 @@ test "a close that finishes while the daemon is stopping isn't logged as a loss"
 test "an app that's having a turn when the daemon stops is logged if it missed its save" {
   work = each("music", "download")
   with_daemon(daemon => {
-    Exec.register("apps/greedy", Script { steps: [:stdout("work {work}\n"), :read_to_end] })
+    Exec.register("apps/greedy", greedy(work))
     play(["launch greedy", "home"])
     wait(5.25s)
     expect exchange("status\n").contains("background/unsaved")

@@ -1,17 +1,14 @@
 // Background turns, and when each signal is sent.
-import exec { Script, ScriptStep }
+import exec { Script }
 import sim
 import server/scenarios { wait }
-import ./helpers { exchange, play, saver, story, watch_signals, with_daemon }
+import ./helpers { exchange, greedy, play, story, watch_signals, with_daemon, worker }
 
 with scenarios
 
 test "a download gets turns until the player cuts one short" {
   with_daemon(_ => {
-    Exec.register("apps/store", Script {
-      steps: [ScriptStep.stdout("work download\n")] + saver([0s]).steps,
-    })
-
+    Exec.register("apps/store", worker("download"))
     play(["launch store", "home"])
     wait(6.75s)
     expect exchange("status\n").ends_with("  download\nok\n")
@@ -41,7 +38,7 @@ test "signals come at the times that the options give, or else at the default on
 
   sim.set_max_delay(0ms)
   with_daemon(options, _ => {
-    Exec.register("apps/greedy", Script { steps: [:stdout("work {work}\n"), :read_to_end] })
+    Exec.register("apps/greedy", greedy(work))
     play(["launch greedy", "home"])
     wait(1ms)
     expect watch_signals(Duration.from_ms(save_time + 2 * (rest + turn)))
@@ -53,7 +50,7 @@ test "signals come at the times that the options give, or else at the default on
 test "a daemon that was held up for an hour owes an app one turn, and not an hour's worth" {
   sim.set_max_delay(0ms)
   with_daemon(daemon => {
-    Exec.register("apps/greedy", Script { steps: [:stdout("work music\n"), :read_to_end] })
+    Exec.register("apps/greedy", greedy("music"))
     play(["launch greedy", "home"])
     wait(2.5s)
     daemon.signal(:stop)
