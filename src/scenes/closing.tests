@@ -68,6 +68,17 @@ test "bringing an app back calls its close off, and its next save doesn't close 
   })
 }
 
+test "a kill during the save calls a close off" {
+  with_daemon(_ => {
+    play(["launch game", "close game", "kill game"])
+    wait(1s)
+    expect story().ends_with(
+      "game saving -> closed kill game when it wasn't safe, which cut save 1 short, "
+        + "so the close is called off"
+    )
+  })
+}
+
 test "an app that misses its save can be killed, but not closed" {
   with_daemon(_ => {
     play(["launch hung", "close hung"])

@@ -59,6 +59,18 @@ test "a lower limit is refused until enough apps are safe, and doesn't wait for 
   })
 }
 
+test "an app with a delayed close counts as open, so a lower limit evicts another" {
+  with_daemon(_ => {
+    play(["launch menu", "launch game"])
+    wait(100ms)
+    play(["close game", "limit 1"])
+    expect story().ends_with("menu frozen/saved -> closed evicted to lower the limit to 1")
+    wait(1s)
+    expect story().ends_with("game frozen/saved -> closed close game is done")
+    expect summary() == "focus: (home screen)"
+  })
+}
+
 test "a higher limit starts the waiting app, and the saving one keeps its deadline" {
   value = each("2", "none")
   sim.set_max_delay(0ms)

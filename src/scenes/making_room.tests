@@ -83,6 +83,20 @@ test "switching back calls a wait off" {
   })
 }
 
+test "launching the waiting app again begins a new wait, and asks for no second save" {
+  with_daemon("--max-apps 1", _ => {
+    play(["launch game", "launch menu", "launch menu"])
+    expect story().ends_with("""
+      menu closed the wait is called off by launch menu
+      menu closed launch menu is waiting for room
+      """)
+
+    wait(1s)
+    expect summary() == "focus: menu, menu foreground"
+    expect Exec.stdin_of(0) == "focus\nsave 1 2000\n"
+  })
+}
+
 test "a wait is given up when the last save is missed, and room that comes later starts nothing" {
   with_daemon("--max-apps 1", _ => {
     play(["launch hung", "launch game"])

@@ -4,7 +4,7 @@ import sim
 import sockets
 import tasks
 import server/scenarios { wait }
-import ./helpers { exchange, play, saver, story, with_daemon }
+import ./helpers { exchange, play, saver, story, summary, with_daemon }
 
 with scenarios
 
@@ -25,6 +25,15 @@ test "a command that's refused changes nothing" {
     }
 
     expect story() == "game closed -> foreground launch game"
+  })
+}
+
+test "a command may end in CR LF, and a connection only carries one" {
+  with_daemon(_ => {
+    expect exchange("launch game\r\n") == "ok\n"
+    expect exchange("home\nlaunch menu\n") == "ok\n"
+    wait(1s)
+    expect summary() == "focus: (home screen), game frozen/saved"
   })
 }
 

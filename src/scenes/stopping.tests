@@ -103,3 +103,19 @@ test "the log at shutdown names just the apps that didn't save, however and when
       == names.map(name => "\"{name}\" was closed without having saved").join("\n")
   })
 }
+
+test "a second signal to stop doesn't make the daemon forget an app that has ended unsaved" {
+  with_daemon(daemon => {
+    Exec.register("apps/fragile", Script { steps: [:read_until("save 1 ")], code: 1 })
+    play(["launch hung", "overlay fragile"])
+    daemon.signal(:term)
+    wait(1s)
+    daemon.signal(:int)
+    expect daemon.wait_for_exit(1.1s) == 0
+    expect daemon.stderr() == """
+      "fragile" was closed without having saved
+      "hung" was closed without having saved
+
+      """
+  })
+}
