@@ -28,6 +28,10 @@ for line in sys.stdin:
 @contextlib.contextmanager
 def big_behind_busy():
     """Yields the folder in /proc of big's process."""
+    install("busy", before="for _ in $(seq $(nproc)); do while :; do :; done & done")
+    with open("apps/big", "w") as file:
+        file.write(BIG)
+    os.chmod("apps/big", 0o755)
     with daemon("--max-apps 2"):
         send("launch big")
         wait_for(lambda: os.path.exists("ready"), "big has filled its memory")
@@ -61,8 +65,4 @@ def test_its_next_process_gets_its_lock():
         assert "big" in status()
 
 
-install("busy", before="for _ in $(seq $(nproc)); do while :; do :; done & done")
-with open("apps/big", "w") as file:
-    file.write(BIG)
-os.chmod("apps/big", 0o755)
 run_tests(globals())

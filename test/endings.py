@@ -8,7 +8,7 @@ import subprocess
 import time
 
 from harness import (
-    connect, daemon, install, kernel_states, run_together, send, slow_to_die, status, wait_for,
+    cases, connect, daemon, install, kernel_states, run_tests, send, slow_to_die, status, wait_for,
     wait_for_state,
 )
 
@@ -29,7 +29,18 @@ def freeze_big():
     return pids
 
 
-def check_it_is_waited_for(slow_kinds, ending, command):
+SLOW_KINDS = [["main"], ["helper"], ["outsider"], ["main", "outsider"], ["outsider", "main"]]
+ENDINGS = ["evict", "close", "kill", "crash"]
+COMMANDS = ["limit 1", "overlay game", "overlay big"]
+
+
+@cases(
+    (kinds, ending, command)
+    for ending, kinds, command in itertools.product(ENDINGS, SLOW_KINDS, COMMANDS)
+    # An app isn't evicted for itself, and hasn't crashed until its main process is gone.
+    if (ending, command) != ("evict", "overlay big") and not (ending == "crash" and "main" in kinds)
+)
+def test_an_app_that_is_slow_to_die_is_waited_for(slow_kinds, ending, command):
     with daemon("--max-apps 2 --save-time 1m", stderr=subprocess.DEVNULL), connect() as connection:
         pids = freeze_big()
         holds = [slow_to_die(pids[kind]) for kind in slow_kinds]
@@ -52,7 +63,8 @@ def check_it_is_waited_for(slow_kinds, ending, command):
         assert connection.makefile().read() == "ok\n"
 
 
-def check_it_is_given_up_on_and_named(command):
+@cases(["limit 1", "overlay game"])
+def test_an_app_that_does_not_die_is_given_up_on_and_named(command):
     with open("log", "w") as log, daemon("--max-apps 2", stderr=log) as process:
         with slow_to_die(freeze_big()["main"]):
             began = time.monotonic()
@@ -67,7 +79,7 @@ def check_it_is_given_up_on_and_named(command):
         ]
 
 
-def check_other_apps_carry_on():
+def test_other_apps_carry_on_while_one_dies():
     install("patient", on_save='sleep 1.5; echo "saved $ticket"')
     with daemon("--save-time 1m", stderr=subprocess.DEVNULL), connect() as connection:
         with slow_to_die(freeze_big()["helper"]):
@@ -84,7 +96,7 @@ def check_other_apps_carry_on():
         assert connection.makefile().read() == "ok\n"
 
 
-def check_a_child_that_the_daemon_inherited_is_no_apps():
+def test_a_child_that_the_daemon_inherited_is_no_apps():
     # After `serve 2> >(tee log)` in a script, tee can be the daemon's child.
     with daemon(preexec_fn=lambda: os.spawnlp(os.P_NOWAIT, "sleep", "sleep", "4")):
         began = time.monotonic()
@@ -93,19 +105,4 @@ def check_a_child_that_the_daemon_inherited_is_no_apps():
         assert time.monotonic() - began < 2
 
 
-SLOW_KINDS = [["main"], ["helper"], ["outsider"], ["main", "outsider"], ["outsider", "main"]]
-ENDINGS = ["evict", "close", "kill", "crash"]
-COMMANDS = ["limit 1", "overlay game", "overlay big"]
-for ending in ENDINGS:
-    run_together([
-        (check_it_is_waited_for, kinds, ending, command)
-        for kinds, command in itertools.product(SLOW_KINDS, COMMANDS)
-        # An app isn't evicted for itself, and hasn't crashed until its main process is gone.
-        if (ending, command) != ("evict", "overlay big") and not (ending == "crash" and "main" in kinds)
-    ])
-run_together([
-    (check_it_is_given_up_on_and_named, "limit 1"),
-    (check_it_is_given_up_on_and_named, "overlay game"),
-    (check_other_apps_carry_on,),
-    (check_a_child_that_the_daemon_inherited_is_no_apps,),
-])
+run_tests(globals(), at_once=15)

@@ -7,11 +7,11 @@ import subprocess
 import time
 
 from harness import (
-    daemon, exchange, install, run_together, send, slow_to_die, status, wait_for, wait_for_state,
+    cases, daemon, exchange, install, run_tests, send, slow_to_die, status, wait_for, wait_for_state,
 )
 
 
-def check_an_app_whose_output_is_held_gives_up_its_room():
+def test_an_app_whose_output_is_held_gives_up_its_room():
     install("quit", before="exec <&-; sleep 0.5; exit")
     with daemon("--max-apps 1"):
         send("launch quit")
@@ -33,7 +33,11 @@ def time_its_exit():
     return time.monotonic() - began
 
 
-def check_only_its_exit_closes_it(closed, held):
+SUBSETS = [each for size in range(4) for each in itertools.combinations([0, 1, 2], size)]
+
+
+@cases(itertools.product(SUBSETS, SUBSETS))
+def test_only_its_exit_closes_it(closed, held):
     install("quit", before=f"""
         kill $!
         until [ -e held ]; do sleep 0.05; done
@@ -61,7 +65,7 @@ def check_only_its_exit_closes_it(closed, held):
         assert log.read() == "last words\n"
 
 
-def check_a_helper_that_is_slow_to_die_does_not_keep_it_open():
+def test_a_helper_that_is_slow_to_die_does_not_keep_it_open():
     install("quit", before="echo $! > helper; until [ -e go ]; do sleep 0.05; done; exit 3")
     with daemon(stderr=subprocess.DEVNULL):
         send("launch quit")
@@ -71,10 +75,4 @@ def check_a_helper_that_is_slow_to_die_does_not_keep_it_open():
             assert took < 1.5  # README.md gives this limit.
 
 
-run_together([
-    (check_an_app_whose_output_is_held_gives_up_its_room,),
-    (check_a_helper_that_is_slow_to_die_does_not_keep_it_open,),
-])
-SUBSETS = [each for size in range(4) for each in itertools.combinations([0, 1, 2], size)]
-for held in SUBSETS:
-    run_together([(check_only_its_exit_closes_it, closed, held) for closed in SUBSETS])
+run_tests(globals(), at_once=8)

@@ -1,8 +1,13 @@
-"""What the scripts share, to run the built program with real processes and look at them in /proc."""
+"""What the scripts share, to run the built program with real processes and look at them in /proc.
+
+In every script, a function whose name begins with `test_` is a test, and any other is a helper.
+`@cases` gives a test its arguments, and the script ends by calling `run_tests`.
+"""
 import contextlib
 import ctypes
 import fcntl
 import multiprocessing
+import multiprocessing.connection
 import os
 import shutil
 import signal
@@ -28,14 +33,9 @@ PTRACE_DETACH, PTRACE_SEIZE, PTRACE_O_TRACEEXIT = 17, 0x4206, 0x40
 
 
 def install(name, before="", on_save=SAVE):
-    os.makedirs("apps", exist_ok=True)
     with open(f"apps/{name}", "w") as file:
         file.write(APP.format(before=before, on_save=on_save))
     os.chmod(f"apps/{name}", 0o755)
-
-
-def install_examples():
-    shutil.copytree(EXAMPLES, "apps", dirs_exist_ok=True)
 
 
 def wait_for(condition, what):
@@ -137,26 +137,36 @@ def slow_to_die(pid):
     assert ptrace(PTRACE_DETACH, pid, 0)
 
 
-def run_tests(names):
-    for name, test in list(names.items()):
-        if name.startswith("test_"):
-            began = time.monotonic()
-            test()
-            print(f"{name}: {time.monotonic() - began:.1f}s", flush=True)
+def cases(values):
+    """Has a test run once for each value. A tuple is spread over the test's parameters."""
+    def mark(test):
+        test.cases = [value if isinstance(value, tuple) else (value,) for value in values]
+        return test
+    return mark
 
 
-def run_together(cases):
-    """Runs slow cases at once, each in a folder of its own. A case is a function and its arguments."""
-    def run(check, *arguments):
-        os.chdir(tempfile.mkdtemp(dir="."))
-        install_examples()
-        check(*arguments)
+def run_case(title, test, arguments):
+    os.chdir(tempfile.mkdtemp(dir="."))
+    shutil.copytree(EXAMPLES, "apps")
+    began = time.monotonic()
+    test(*arguments)
+    print(f"{title}: {time.monotonic() - began:.1f}s", flush=True)
 
+
+def run_tests(names, at_once=1):
+    """Runs each case in a process of its own, in a new folder that has the example apps in apps/."""
     fork = multiprocessing.get_context("fork")
-    runs = [fork.Process(target=run, args=case, name=f"{case[0].__name__}{case[1:]}") for case in cases]
-    for each in runs:
-        each.start()
-    for each in runs:
-        each.join()
-    failed = [each.name for each in runs if each.exitcode != 0]
-    assert not failed, failed
+    runs = []
+    for name, test in names.items():
+        if not name.startswith("test_"):
+            continue
+        for arguments in getattr(test, "cases", [()]):
+            while len(busy := [run.sentinel for run in runs if run.is_alive()]) >= at_once:
+                multiprocessing.connection.wait(busy)
+            title = f"{name}{arguments or ''}"
+            runs.append(fork.Process(target=run_case, args=(title, test, arguments), name=title))
+            runs[-1].start()
+    for run in runs:
+        run.join()
+    failed = [run.name for run in runs if run.exitcode != 0]
+    assert runs and not failed, failed

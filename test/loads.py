@@ -7,13 +7,14 @@ import subprocess
 import time
 
 from harness import (
-    PROGRAM, connect, daemon, exchange, install, run_together, send, stalled, status, wait_for,
+    PROGRAM, cases, connect, daemon, exchange, install, run_tests, send, stalled, status, wait_for,
 )
 
 REASON = "can't start the app: it didn't load in time"
 
 
-def check_the_launch_is_answered(is_from_command_line):
+@cases([False, True])
+def test_a_launch_that_is_given_up_is_answered(is_from_command_line):
     install("big")
     with daemon(), stalled("apps/big"):
         send("launch game")
@@ -37,7 +38,7 @@ def send_promptly(command):
     assert took < 0.5, (command, took)
 
 
-def check_big_waits_for_a_new_launch():
+def assert_big_waits_for_a_new_launch():
     time.sleep(1)
     assert not os.path.exists("ran") and "big" not in status()
     send("launch big")
@@ -45,7 +46,7 @@ def check_big_waits_for_a_new_launch():
     assert status()["big"][0] == "foreground"
 
 
-def check_game_saves_afterward():
+def test_a_save_counts_after_a_load_is_given_up():
     install("big", before=": > ran")
     with daemon():
         send("launch game")
@@ -55,7 +56,7 @@ def check_game_saves_afterward():
             send_promptly("status")
             time.sleep(1)
             assert status()["game"][0] == "frozen/saved"
-        check_big_waits_for_a_new_launch()
+        assert_big_waits_for_a_new_launch()
 
 
 def children_of(pid):
@@ -63,7 +64,8 @@ def children_of(pid):
         return file.read().split()
 
 
-def check_nothing_else_is_disturbed(stalled_file, move, has_to_wait):
+@cases(itertools.product(["apps/big", "sh"], ["launch", "overlay"], [False, True]))
+def test_a_load_that_is_given_up_disturbs_nothing(stalled_file, move, has_to_wait):
     shutil.copy("/bin/sh", "sh")
     with open("apps/big", "w") as file:
         file.write("#!./sh\n: > ran\nexec sleep 600\n")
@@ -97,14 +99,7 @@ def check_nothing_else_is_disturbed(stalled_file, move, has_to_wait):
             times = [float(line.split()[0]) for line in send("timeline") if "music turn" in line]
             longest = max(b - a for a, b in zip(times, times[1:]))
             assert times[-1] > took + 0.8 and longest < 0.7, (times[-1], longest)
-        check_big_waits_for_a_new_launch()
+        assert_big_waits_for_a_new_launch()
 
 
-run_together([
-    (check_the_launch_is_answered, False),
-    (check_the_launch_is_answered, True),
-    (check_game_saves_afterward,),
-    *itertools.product(
-        [check_nothing_else_is_disturbed], ["apps/big", "sh"], ["launch", "overlay"], [False, True]
-    ),
-])
+run_tests(globals(), at_once=16)

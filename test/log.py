@@ -8,7 +8,7 @@ import subprocess
 import threading
 import time
 
-from harness import SAVE, daemon, install, install_examples, run_tests, send, status, wait_for_line
+from harness import SAVE, daemon, install, run_tests, send, status, wait_for_line
 
 
 def test_a_last_save_is_made_with_or_without_tee():
@@ -27,7 +27,7 @@ def test_a_last_save_is_made_with_or_without_tee():
             assert file.read() == ("" if is_tee_stopped else "last words\n")
 
 
-def check_game_saves():
+def assert_game_saves():
     send("launch game")
     pid = status()["game"][1]
     send("input A")
@@ -39,7 +39,7 @@ def check_game_saves():
 def test_an_app_saves_once_the_reader_has_gone():
     with daemon(stderr=subprocess.PIPE) as process:
         process.stderr.close()
-        check_game_saves()
+        assert_game_saves()
 
 
 def test_an_app_saves_when_another_has_filled_the_pipe():
@@ -47,7 +47,7 @@ def test_an_app_saves_when_another_has_filled_the_pipe():
     with daemon(stderr=subprocess.PIPE):
         send("launch noisy")
         time.sleep(0.2)
-        check_game_saves()
+        assert_game_saves()
 
 
 @contextlib.contextmanager
@@ -63,7 +63,7 @@ def log_to(kind):
         yield reader, writer
 
 
-def check_usual_times(process):
+def assert_usual_times(process):
     """Has two apps flood the log, in turns and in a last save, and the daemon add a line to it."""
     send("launch flood")
     send("launch chatty")
@@ -92,11 +92,11 @@ def test_no_kind_of_log_or_reader_makes_a_difference():
                 with daemon(options, stderr=writer) as process:
                     if reader_goes == "after":
                         reader.close()
-                    check_usual_times(process)
+                    assert_usual_times(process)
     with open("/dev/full", "w") as full:
         for how in [{"stderr": full}, {"preexec_fn": lambda: os.close(2)}]:
             with daemon(options, **how) as process:
-                check_usual_times(process)
+                assert_usual_times(process)
 
 
 def test_a_reader_gets_all_of_each_apps_errors_in_order():
@@ -142,5 +142,4 @@ def test_one_apps_lines_are_not_split_by_anothers():
     assert lines == [f"{name} {n:0200}\n" for name in "ab" for n in range(20000)]
 
 
-install_examples()
 run_tests(globals())

@@ -11,12 +11,13 @@ import threading
 import time
 
 from harness import (
-    PROGRAM, SAVE, connect, daemon, exchange, install, is_running, kernel_states, loading,
+    PROGRAM, SAVE, cases, connect, daemon, exchange, install, is_running, kernel_states, loading,
     run_tests, send, status, wait_for, wait_for_line, wait_for_state,
 )
 
 
 def test_the_whole_group_freezes_and_thaws():
+    install("game")
     with daemon("--save-time 1m"):
         subprocess.run([PROGRAM, "launch", "game"], check=True)
         pid = status()["game"][1]
@@ -63,7 +64,8 @@ def test_a_late_answer_freezes_nothing():
         assert state == "foreground" and is_running(pid)
 
 
-def check_a_greedy_app_only_runs_in_its_turns(work):
+@cases(["download", "music"])
+def test_a_greedy_app_only_runs_in_its_turns(work):
     install("greedy", before=f"echo work {work}; trap '' TSTP TERM; exec yes")
     with daemon(f"--save-time 100ms --{work}-turn 100ms --rest 900ms"):
         send("launch greedy")
@@ -80,14 +82,6 @@ def check_a_greedy_app_only_runs_in_its_turns(work):
         assert status()["greedy"][0].endswith("/unsaved")
 
 
-def test_a_greedy_download_only_runs_in_its_turns():
-    check_a_greedy_app_only_runs_in_its_turns("download")
-
-
-def test_greedy_music_only_runs_in_its_turns():
-    check_a_greedy_app_only_runs_in_its_turns("music")
-
-
 def test_an_app_is_saved_and_frozen_while_another_loads():
     install("patient", on_save=f"until [ -e go ]; do sleep 0.01; done; {SAVE}")
     install("big")
@@ -102,6 +96,7 @@ def test_an_app_is_saved_and_frozen_while_another_loads():
 
 
 def test_every_timer_runs_during_any_kind_of_start():
+    install("game")
     install("player", before="echo work music", on_save=":")
     install("big")
     with open("apps/broken", "w") as file:
@@ -128,6 +123,7 @@ def test_players_switching_at_once():
     sent = []
     install("other")
     install("menu")
+    install("game")
     with daemon("--save-time 1m"):
         sessions = [["launch game", "home"], ["launch other", "launch game"], ["overlay menu"] * 2]
         players = [threading.Thread(target=player, args=[commands]) for commands in sessions]
@@ -152,6 +148,7 @@ def test_players_switching_at_once():
 
 
 def test_an_app_that_is_killed_while_frozen_is_closed():
+    install("game")
     with daemon("--save-time 1m"):
         send("launch game")
         send("home")
@@ -196,6 +193,7 @@ def test_a_killed_app_is_all_gone_before_it_starts_again():
 
 
 def test_only_an_executable_file_gets_an_app_evicted():
+    install("game")
     os.mkdir("apps/folder")
     os.mkfifo("apps/pipe", 0o755)
     os.symlink("nowhere", "apps/dangling")
@@ -213,6 +211,7 @@ def test_only_an_executable_file_gets_an_app_evicted():
 
 
 def test_a_closed_or_evicted_app_is_all_gone():
+    install("game")
     install_with_outsider("stubborn")
     for command in ["close stubborn", "launch game"]:
         with daemon("--save-time 1m --max-apps 1"):
@@ -223,6 +222,7 @@ def test_a_closed_or_evicted_app_is_all_gone():
 
 
 def test_a_kill_is_answered_before_the_waiting_app_has_loaded():
+    install("game")
     install("deaf", before="exec sleep 600")
     signal.signal(signal.SIGIO, signal.SIG_IGN)
     with daemon("--save-time 1m --max-apps 1"), connect() as other:
@@ -266,6 +266,7 @@ def test_players_at_once_never_overfill_the_console():
 
 
 def test_a_lower_limit_is_only_answered_once_the_processes_fit():
+    install("game")
     install_with_outsider("stubborn")
     with daemon("--save-time 1m"):
         send("launch game")
@@ -318,6 +319,7 @@ def test_the_limit_changes_while_players_switch():
 
 
 def test_no_app_outlives_the_daemon():
+    install("game")
     install("writer", on_save=f"sleep 0.2; echo done > progress; {SAVE}")
     for stop, code in [(signal.SIGKILL, -signal.SIGKILL), (signal.SIGTERM, 0)]:
         with daemon("--save-time 1m") as process:
@@ -346,5 +348,4 @@ def test_a_full_timeline_and_stalled_peers():
         assert len(lines) == 100_001 and lines[0].endswith("earlier lines dropped)")
 
 
-install("game")
 run_tests(globals())
