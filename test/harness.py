@@ -5,12 +5,10 @@ In every script, a function whose name begins with `test_` is a test, and any ot
 """
 import contextlib
 import ctypes
-import fcntl
 import multiprocessing
 import multiprocessing.connection
 import os
 import shutil
-import signal
 import socket
 import subprocess
 import tempfile
@@ -43,6 +41,13 @@ def wait_for(condition, what):
     while not condition():
         assert time.monotonic() < deadline, f"still waiting until {what}"
         time.sleep(0.01)
+
+
+def read_pid(path):
+    """Waits for an app to write a process ID to this file, and returns it."""
+    wait_for(lambda: os.path.exists(path) and os.path.getsize(path), f"{path} is written")
+    with open(path) as file:
+        return int(file.read())
 
 
 def connect():
@@ -103,26 +108,6 @@ def daemon(options="", **how):
     finally:
         process.kill()
         process.wait()
-
-
-@contextlib.contextmanager
-def stalled(path):
-    """Keeps a file from being opened until the block ends, or for 45s, as if its disk had stalled."""
-    signal.signal(signal.SIGIO, signal.SIG_IGN)
-    with open(path) as file:
-        fcntl.fcntl(file, fcntl.F_SETLEASE, fcntl.F_WRLCK)
-        yield file
-
-
-@contextlib.contextmanager
-def loading(move, name):
-    """Sends a command whose app can't be loaded until the block ends."""
-    with connect() as connection:
-        with stalled(f"apps/{name}") as file:
-            connection.sendall(f"{move} {name}\n".encode())
-            wait_for(lambda: fcntl.fcntl(file, fcntl.F_GETLEASE) != fcntl.F_WRLCK, "it's loading")
-            yield
-        connection.makefile().read()
 
 
 def ptrace(request, pid, data):

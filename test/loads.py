@@ -1,16 +1,40 @@
 #!/usr/bin/env python3
-"""Loads that are given up. Each takes about 30s, so they all run at once."""
+"""Loads that stall, fail or are given up. Giving one up takes about 30s, so the tests all run at once."""
+import contextlib
+import fcntl
 import itertools
 import os
 import shutil
+import signal
 import subprocess
 import time
 
 from harness import (
-    PROGRAM, cases, connect, daemon, exchange, install, run_tests, send, stalled, status, wait_for,
+    PROGRAM, SAVE, cases, connect, daemon, exchange, install, is_running, kernel_states, run_tests,
+    send, status, wait_for, wait_for_state,
 )
 
 REASON = "can't start the app: it didn't load in time"
+
+
+@contextlib.contextmanager
+def stalled(path):
+    """Keeps a file from being opened until the block ends, or for 45s, as if its disk had stalled."""
+    signal.signal(signal.SIGIO, signal.SIG_IGN)
+    with open(path) as file:
+        fcntl.fcntl(file, fcntl.F_SETLEASE, fcntl.F_WRLCK)
+        yield file
+
+
+@contextlib.contextmanager
+def loading(move, name):
+    """Sends a command whose app can't be loaded until the block ends."""
+    with connect() as connection:
+        with stalled(f"apps/{name}") as file:
+            connection.sendall(f"{move} {name}\n".encode())
+            wait_for(lambda: fcntl.fcntl(file, fcntl.F_GETLEASE) != fcntl.F_WRLCK, "it's loading")
+            yield
+        connection.makefile().read()
 
 
 @cases([False, True])
@@ -100,6 +124,71 @@ def test_a_load_that_is_given_up_disturbs_nothing(stalled_file, move, has_to_wai
             longest = max(b - a for a, b in zip(times, times[1:]))
             assert times[-1] > took + 0.8 and longest < 0.7, (times[-1], longest)
         assert_big_waits_for_a_new_launch()
+
+
+def test_an_app_is_saved_and_frozen_while_another_loads():
+    install("patient", on_save=f"until [ -e go ]; do sleep 0.01; done; {SAVE}")
+    install("big")
+    with daemon("--save-time 1m"):
+        send("launch patient")
+        pid = status()["patient"][1]
+        send("home")
+        with loading("launch", "big"):
+            open("go", "w").close()
+            wait_for(lambda: kernel_states(pid) == "TT", "the app that answered is stopped")
+        assert [state for state, _ in status().values()] == ["frozen/saved", "foreground"]
+
+
+def test_every_timer_runs_during_any_kind_of_start():
+    install("game")
+    install("player", before="echo work music", on_save=":")
+    install("big")
+    with open("apps/broken", "w") as file:
+        os.chmod(file.name, 0o755)
+    for move, name in itertools.product(["launch", "overlay"], ["big", "broken"]):
+        with daemon("--save-time 200ms --music-turn 200ms --rest 200ms"):
+            send("launch player")
+            send("launch game")
+            player, game = (pid for _, pid in status().values())
+            with loading(move, name):
+                wait_for(lambda: kernel_states(player) == "TT", "its time to save is over")
+                wait_for(lambda: is_running(player), "its turn begins")
+                wait_for(lambda: kernel_states(player) == "TT", "its turn is over")
+                assert is_running(game)
+            assert send("status")[0] == f"focus: {'big' if name == 'big' else 'game'}"
+
+
+def test_a_kill_is_answered_before_the_waiting_app_has_loaded():
+    install("game")
+    install("deaf", before="exec sleep 600")
+    signal.signal(signal.SIGIO, signal.SIG_IGN)
+    with daemon("--save-time 1m --max-apps 1"), connect() as other:
+        send("launch deaf")
+        with open("apps/game") as file:
+            fcntl.fcntl(file, fcntl.F_SETLEASE, fcntl.F_WRLCK)
+            send("launch game")
+            send("kill deaf")
+            other.sendall(b"status\n")
+            time.sleep(0.1)
+        assert other.makefile().readline() == "focus: game\n"
+
+
+def test_only_an_executable_file_gets_an_app_evicted():
+    install("game")
+    os.mkdir("apps/folder")
+    os.mkfifo("apps/pipe", 0o755)
+    os.symlink("nowhere", "apps/dangling")
+    for name, mode, text in [("plain", 0o644, ""), ("empty", 0o755, ""), ("orphan", 0o755, "#!/no/sh\n")]:
+        with open(f"apps/{name}", "w") as file:
+            file.write(text)
+        os.chmod(file.name, mode)
+    for name in ["nowhere", "folder", "pipe", "dangling", "plain", "x" * 4000, "empty", "orphan"]:
+        with daemon("--save-time 1m --max-apps 1"):
+            send("launch game")
+            send("home")
+            wait_for_state("game", "frozen/saved")
+            assert subprocess.run([PROGRAM, "launch", name], capture_output=True).returncode == 1
+            assert ("game" not in status()) == (name in ("empty", "orphan")), name
 
 
 run_tests(globals(), at_once=16)

@@ -1,5 +1,5 @@
 #!/usr/bin/env python3
-"""However an app ends, it keeps its room and its name for just as long as it has processes."""
+"""However an app ends, all its processes die, and it keeps its room and its name until they have."""
 import itertools
 import os
 import select
@@ -8,25 +8,40 @@ import subprocess
 import time
 
 from harness import (
-    cases, connect, daemon, install, kernel_states, run_tests, send, slow_to_die, status, wait_for,
-    wait_for_state,
+    SAVE, cases, connect, daemon, install, is_running, kernel_states, read_pid, run_tests, send,
+    slow_to_die, status, wait_for, wait_for_state,
 )
+
+
+def install_with_outsider(name):
+    """Installs an app with a second helper, the outsider, that ignores SIGTERM in a session of its own."""
+    install(name, before="""
+        echo $! > helper.$$
+        trap '' TERM
+        setsid sh -c 'echo $$ > outsider.'$$'; exec sleep 600' &
+        until [ -s outsider.$$ ]; do sleep 0.01; done""")
+
+
+def pids_of(name):
+    """Returns the process IDs of such an app, by their kind."""
+    pids = {"main": status()[name][1]}
+    for kind in ["helper", "outsider"]:
+        pids[kind] = read_pid(f"{kind}.{pids['main']}")
+    return pids
+
+
+def groups_of(name):
+    pids = pids_of(name)
+    return [pids["main"], pids["outsider"]]
 
 
 def freeze_big():
     """Leaves big saved behind menu, and returns the IDs of its processes."""
-    install("big", before="""
-        echo $! > helper
-        setsid sh -c 'echo $$ > outsider; exec sleep 600' &
-        until [ -s outsider ]; do sleep 0.01; done""")
+    install_with_outsider("big")
     send("launch big")
     send("launch menu")
     wait_for_state("big", "frozen/saved")
-    pids = {"main": status()["big"][1]}
-    for kind in ["helper", "outsider"]:
-        with open(kind) as file:
-            pids[kind] = int(file.read())
-    return pids
+    return pids_of("big")
 
 
 SLOW_KINDS = [["main"], ["helper"], ["outsider"], ["main", "outsider"], ["outsider", "main"]]
@@ -103,6 +118,67 @@ def test_a_child_that_the_daemon_inherited_is_no_apps():
         for command in ["launch menu", "kill menu", "launch menu"]:
             send(command)
         assert time.monotonic() - began < 2
+
+
+def test_a_killed_app_is_all_gone_before_it_starts_again():
+    install_with_outsider("stubborn")
+    with daemon("--save-time 1m"):
+        send("launch stubborn")
+        for is_frozen in [False, True] * 5:
+            groups = groups_of("stubborn")
+            if is_frozen:
+                send("home")
+                wait_for_state("stubborn", "frozen/saved")
+            send("kill stubborn")
+            send("launch stubborn")
+            assert not any(map(kernel_states, groups))
+            assert all(map(is_running, groups_of("stubborn")))
+            assert status()["stubborn"][0] == "foreground"
+
+
+def test_a_closed_or_evicted_app_is_all_gone():
+    install("game")
+    install_with_outsider("stubborn")
+    for command in ["close stubborn", "launch game"]:
+        with daemon("--save-time 1m --max-apps 1"):
+            send("launch stubborn")
+            groups = groups_of("stubborn")
+            send(command)
+            wait_for(lambda: not any(map(kernel_states, groups)), "all its processes are gone")
+
+
+def test_a_lower_limit_is_only_answered_once_the_processes_fit():
+    install("game")
+    install_with_outsider("stubborn")
+    with daemon("--save-time 1m"):
+        send("launch game")
+        survivors = status()
+        for is_killed_first in [False, True] * 10:
+            send("limit none")
+            send("launch stubborn")
+            groups = groups_of("stubborn")
+            send("launch game")
+            wait_for_state("stubborn", "frozen/saved")
+            if is_killed_first:
+                send("kill stubborn")
+            send("limit 1")
+            assert not any(os.path.exists(f"/proc/{leader}") for leader in groups)
+            assert not any(map(kernel_states, groups)) and status() == survivors
+
+
+def test_no_app_outlives_the_daemon():
+    install("game")
+    install("writer", on_save=f"sleep 0.2; echo done > progress; {SAVE}")
+    for stop, code in [(signal.SIGKILL, -signal.SIGKILL), (signal.SIGTERM, 0)]:
+        with daemon("--save-time 1m") as process:
+            send("launch game")
+            send("launch writer")
+            wait_for_state("game", "frozen/saved")
+            pids = [pid for _, pid in status().values()]
+            process.send_signal(stop)
+            assert process.wait(20) == code
+            wait_for(lambda: not any(map(kernel_states, pids)), "the apps are gone")
+            assert os.path.exists("progress") == (stop == signal.SIGTERM)
 
 
 run_tests(globals(), at_once=15)

@@ -3,11 +3,13 @@
 import contextlib
 import itertools
 import os
+import signal
 import subprocess
 import time
 
 from harness import (
-    cases, daemon, exchange, install, run_tests, send, slow_to_die, status, wait_for, wait_for_state,
+    cases, daemon, exchange, install, kernel_states, read_pid, run_tests, send, slow_to_die, status,
+    wait_for_line, wait_for_state,
 )
 
 
@@ -69,10 +71,21 @@ def test_a_helper_that_is_slow_to_die_does_not_keep_it_open():
     install("quit", before="echo $! > helper; until [ -e go ]; do sleep 0.05; done; exit 3")
     with daemon(stderr=subprocess.DEVNULL):
         send("launch quit")
-        wait_for(lambda: os.path.exists("helper") and os.path.getsize("helper"), "it has a helper")
-        with open("helper") as file, slow_to_die(int(file.read())):
+        with slow_to_die(read_pid("helper")):
             took = time_its_exit()
             assert took < 1.5  # README.md gives this limit.
+
+
+def test_an_app_that_is_killed_while_frozen_is_closed():
+    install("game")
+    with daemon("--save-time 1m"):
+        send("launch game")
+        send("home")
+        wait_for_state("game", "frozen/saved")
+        pid = status()["game"][1]
+        os.kill(pid, signal.SIGKILL)
+        wait_for_line("game was killed by signal 9")
+        assert status() == {} and kernel_states(pid) == ""
 
 
 run_tests(globals(), at_once=8)
