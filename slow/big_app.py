@@ -10,7 +10,7 @@ import sys
 import time
 
 sys.path.append(os.path.join(os.path.dirname(os.path.abspath(__file__)), "..", "test"))
-from harness import daemon, install, run_tests, send, status, wait_for
+from harness import daemon, install, install_file, run_tests, send, status, wait_for
 
 BIG = """#!/usr/bin/env python3
 import fcntl, os, sys
@@ -29,9 +29,7 @@ for line in sys.stdin:
 def big_behind_busy():
     """Yields the folder in /proc of big's process."""
     install("busy", before="for _ in $(seq $(nproc)); do while :; do :; done & done")
-    with open("apps/big", "w") as file:
-        file.write(BIG)
-    os.chmod("apps/big", 0o755)
+    install_file("big", BIG)
     with daemon("--max-apps 2"):
         send("launch big")
         wait_for(lambda: os.path.exists("ready"), "big has filled its memory")

@@ -30,10 +30,15 @@ SAVE = 'echo "saved $ticket"'
 PTRACE_DETACH, PTRACE_SEIZE, PTRACE_O_TRACEEXIT = 17, 0x4206, 0x40
 
 
-def install(name, before="", on_save=SAVE):
+def install_file(name, text, mode=0o755):
     with open(f"apps/{name}", "w") as file:
-        file.write(APP.format(before=before, on_save=on_save))
-    os.chmod(f"apps/{name}", 0o755)
+        file.write(text)
+    os.chmod(f"apps/{name}", mode)
+
+
+def install(name, before="", on_save=SAVE):
+    """Adds an app, or replaces the example that has its name."""
+    install_file(name, APP.format(before=before, on_save=on_save))
 
 
 def wait_for(condition, what):

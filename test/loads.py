@@ -10,8 +10,8 @@ import subprocess
 import time
 
 from harness import (
-    PROGRAM, SAVE, cases, connect, daemon, exchange, install, is_running, kernel_states, run_tests,
-    send, status, wait_for, wait_for_state,
+    PROGRAM, SAVE, cases, connect, daemon, exchange, install, install_file, is_running,
+    kernel_states, run_tests, send, status, wait_for, wait_for_state,
 )
 
 REASON = "can't start the app: it didn't load in time"
@@ -91,9 +91,7 @@ def children_of(pid):
 @cases(itertools.product(["apps/big", "sh"], ["launch", "overlay"], [False, True]))
 def test_a_load_that_is_given_up_disturbs_nothing(stalled_file, move, has_to_wait):
     shutil.copy("/bin/sh", "sh")
-    with open("apps/big", "w") as file:
-        file.write("#!./sh\n: > ran\nexec sleep 600\n")
-    os.chmod("apps/big", 0o755)
+    install_file("big", "#!./sh\n: > ran\nexec sleep 600\n")
     options = f"--music-turn 200ms --rest 200ms --max-apps {3 if has_to_wait else 4}"
     with daemon(options, stderr=subprocess.DEVNULL) as process:
         # Music misses its save, so it can't be evicted, and has turns from then on.
@@ -143,8 +141,7 @@ def test_every_timer_runs_during_any_kind_of_start():
     install("game")
     install("player", before="echo work music", on_save=":")
     install("big")
-    with open("apps/broken", "w") as file:
-        os.chmod(file.name, 0o755)
+    install_file("broken", "")
     for move, name in itertools.product(["launch", "overlay"], ["big", "broken"]):
         with daemon("--save-time 200ms --music-turn 200ms --rest 200ms"):
             send("launch player")
@@ -161,11 +158,9 @@ def test_every_timer_runs_during_any_kind_of_start():
 def test_a_kill_is_answered_before_the_waiting_app_has_loaded():
     install("game")
     install("deaf", before="exec sleep 600")
-    signal.signal(signal.SIGIO, signal.SIG_IGN)
     with daemon("--save-time 1m --max-apps 1"), connect() as other:
         send("launch deaf")
-        with open("apps/game") as file:
-            fcntl.fcntl(file, fcntl.F_SETLEASE, fcntl.F_WRLCK)
+        with stalled("apps/game"):
             send("launch game")
             send("kill deaf")
             other.sendall(b"status\n")
@@ -178,10 +173,9 @@ def test_only_an_executable_file_gets_an_app_evicted():
     os.mkdir("apps/folder")
     os.mkfifo("apps/pipe", 0o755)
     os.symlink("nowhere", "apps/dangling")
-    for name, mode, text in [("plain", 0o644, ""), ("empty", 0o755, ""), ("orphan", 0o755, "#!/no/sh\n")]:
-        with open(f"apps/{name}", "w") as file:
-            file.write(text)
-        os.chmod(file.name, mode)
+    install_file("plain", "", mode=0o644)
+    install_file("empty", "")
+    install_file("orphan", "#!/no/sh\n")
     for name in ["nowhere", "folder", "pipe", "dangling", "plain", "x" * 4000, "empty", "orphan"]:
         with daemon("--save-time 1m --max-apps 1"):
             send("launch game")

@@ -13,24 +13,29 @@ from harness import (
 )
 
 
-def test_players_switching_at_once():
-    def player(commands):
-        for command in commands * 100:
-            send(command)
-            sent.append(command)
+def play_at_once(sessions, pauses=(0,)):
+    """Sends each list of commands from a thread of its own, and returns the lines of all the replies."""
+    def play(seed, commands):
+        choose = random.Random(seed).choice
+        for command in commands:
+            replies.extend(exchange(command))
+            time.sleep(choose(pauses))
 
-    sent = []
-    install("other")
-    install("menu")
-    install("game")
+    replies = []
+    players = [threading.Thread(target=play, args=each) for each in enumerate(sessions)]
+    for each in players:
+        each.start()
+    for each in players:
+        each.join()
+    return replies
+
+
+def test_players_switching_at_once():
+    for name in ["game", "other", "menu"]:
+        install(name)
     with daemon("--save-time 1m"):
         sessions = [["launch game", "home"], ["launch other", "launch game"], ["overlay menu"] * 2]
-        players = [threading.Thread(target=player, args=[commands]) for commands in sessions]
-        for each in players:
-            each.start()
-        for each in players:
-            each.join()
-        assert len(sent) == 600
+        assert play_at_once([commands * 100 for commands in sessions]) == ["ok"] * 600
 
         send("launch game")
         for name in ["other", "menu"]:
@@ -47,15 +52,14 @@ def test_players_switching_at_once():
 
 
 def test_players_at_once_never_overfill_the_console():
-    def player(seed):
-        choose = random.Random(seed).choice
-        for _ in range(300):
-            verb = choose(["launch", "launch", "overlay", "close", "kill", "home", "dismiss"])
-            replies.extend(exchange(verb if verb in ("home", "dismiss") else f"{verb} {choose(names)}"))
-            time.sleep(choose([0, 0.02]))
+    def random_command():
+        verb = choose(["launch", "launch", "overlay", "close", "kill", "home", "dismiss"])
+        return verb if verb in ("home", "dismiss") else f"{verb} {choose(names)}"
+
+    names, choose = "abcd", random.Random(0).choice
+    sessions = [[random_command() for _ in range(300)] for _ in range(3)]
 
     # Each app takes one of two locks as it starts, and holds it until its last process is gone.
-    names, replies = ["a", "b", "c", "d"], []
     for name in names:
         install(name, before="""
             exec 9> first.lock
@@ -63,11 +67,7 @@ def test_players_at_once_never_overfill_the_console():
             if [ $? = 99 ]; then : > overfull; fi
             setsid sleep 600 &""")
     with daemon("--save-time 1m --max-apps 2"):
-        players = [threading.Thread(target=player, args=[seed]) for seed in range(3)]
-        for each in players:
-            each.start()
-        for each in players:
-            each.join()
+        replies = play_at_once(sessions, pauses=[0, 0.02])
         assert len(replies) == 900 and not os.path.exists("overfull")
 
         endings = [line for line in send("timeline") if "-> closed" in line and "  kill " not in line]
@@ -76,26 +76,16 @@ def test_players_at_once_never_overfill_the_console():
 
 
 def test_the_limit_changes_while_players_switch():
-    def player(commands):
-        choose = random.Random(len(commands)).choice
-        for _ in range(200):
-            replies.extend(exchange(choose(commands)))
-            time.sleep(choose([0, 0.02]))
-
-    replies = []
     for name in "abcd":
         install(name)
-    sessions = [
+    repertoires = [
         [f"launch {name}" for name in "abcd"],
         [f"overlay {name}" for name in "abcd"] + ["home"],
         ["limit 1", "limit 2", "limit none"],
     ]
+    sessions = [random.Random(len(commands)).choices(commands, k=200) for commands in repertoires]
     with daemon("--save-time 1m"):
-        players = [threading.Thread(target=player, args=[commands]) for commands in sessions]
-        for each in players:
-            each.start()
-        for each in players:
-            each.join()
+        replies = play_at_once(sessions, pauses=[0, 0.02])
         lines = send("timeline")
     assert len(replies) == 600 and any("to lower" in line for line in lines)
 
