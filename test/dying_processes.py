@@ -120,6 +120,21 @@ def test_a_child_that_the_daemon_inherited_is_no_apps():
         assert time.monotonic() - began < 2
 
 
+def test_an_open_apps_orphan_is_its_own():
+    install("host", before="(sleep 600 & echo $! > orphan)")
+    with daemon():
+        send("launch host")
+        orphan = read_pid("orphan")
+        for command in ["overlay menu", "kill menu"] * 5:
+            began = time.monotonic()
+            send(command)
+            assert time.monotonic() - began < 1, command
+        assert os.path.exists(f"/proc/{orphan}")
+        send("kill host")
+        send("launch host")
+        assert not os.path.exists(f"/proc/{orphan}")
+
+
 def test_a_killed_app_is_all_gone_before_it_starts_again():
     install_with_outsider("stubborn")
     with daemon("--save-time 1m"):

@@ -185,4 +185,14 @@ def test_only_an_executable_file_gets_an_app_evicted():
             assert ("game" not in status()) == (name in ("empty", "orphan")), name
 
 
+def test_the_apps_folder_may_appear_after_the_daemon_starts():
+    os.rename("apps", "later")
+    with daemon():
+        result = subprocess.run([PROGRAM, "launch", "game"], capture_output=True, text=True)
+        assert result.returncode == 1
+        assert result.stderr == "switcher: can't start the app: no such file or folder\n"
+        shutil.copytree("later", "apps")
+        subprocess.run([PROGRAM, "launch", "game"], check=True)
+
+
 run_tests(globals(), at_once=16)

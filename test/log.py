@@ -142,4 +142,14 @@ def test_one_apps_lines_are_not_split_by_anothers():
     assert lines == [f"{name} {n:0200}\n" for name in "ab" for n in range(20000)]
 
 
+def test_any_bytes_reach_the_log_while_their_app_is_open():
+    install("binary", before=r"""
+        { printf '\377\000'; head -c 1000000 /dev/zero | tr '\0' x; printf '\nend'; } >&2""")
+    with open("log", "w") as file, daemon(stderr=file):
+        send("launch binary")
+        time.sleep(1)
+        with open("log", "rb") as log:
+            assert log.read() == b"\xff\0" + b"x" * 1_000_000 + b"\nend"
+
+
 run_tests(globals())
