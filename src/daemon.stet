@@ -4,8 +4,9 @@ import sockets
 import tasks
 import ./app { AppLimit, Policy, limit_text }
 import ./clients { Clients }
+import ./loader { CannotStart }
 import ./log
-import ./processes { CannotStart, Processes, Report }
+import ./processes { Processes, Report }
 import ./requests { Refused, Request }
 import ./roster { Move }
 import ./switcher { Refusal, Switcher }
@@ -94,7 +95,7 @@ pub fn serve(socket: Path, apps_folder: Path, policy: Policy, signals: sockets.S
   }
 
   // Nothing else waits for a program to load.
-  claim never uses processes.load except [Daemon.start]
+  claim never uses loader.load except [Daemon.start]
 
   // Transitions and button presses each have one way out, and nothing else makes them up.
   claim never uses Processes.send_input except [Daemon.send_input]
@@ -113,11 +114,11 @@ pub fn serve(socket: Path, apps_folder: Path, policy: Policy, signals: sockets.S
   ]
 
   // Only a load that's given up is killed by its process ID.
-  claim never uses ProcessControl except [processes.load]
+  claim never uses ProcessControl except [loader.load]
 
   // The reader of the daemon's standard error can't hold up the daemon, or reach an app.
   claim never uses Log
-  claim never uses Exec.spawn except [processes.load]
+  claim never uses Exec.spawn except [loader.load]
 
   // The apps' records and the timeline are never started over.
   claim never uses Switcher.new except [Daemon.new]
@@ -371,7 +372,7 @@ fn Daemon.start_waiting_app(edit self) {
 // Like a load, this takes as long as the disk does, and the other apps carry on.
 fn Daemon.check_program(edit self, name: Text) {
   folder = copy @apps_folder
-  (_, problem) = tasks.race(() => @tend_apps(), () => processes.why_not_executable(folder, name))
+  (_, problem) = tasks.race(() => @tend_apps(), () => loader.why_not_executable(folder, name))
   @handle_reports()
   if problem is some(failure) { fail failure }
 }
@@ -392,14 +393,14 @@ fn Daemon.start(edit self, name: Text) {
   claim keeps_the_room(old @switcher, @switcher)
 
   // It only loads once the apps that were ended to make way for it are really gone.
-  claim before processes.load(_, loaded, _) {
+  claim before loader.load(_, loaded, _) {
     last Processes.can_add(_, asked, limit) returned true
       and asked == loaded
       and limit == old @switcher.roster.policy.max_apps
       and Processes.add never called
   }
 
-  deadline = Clock.monotonic() + processes.max_load_time
+  deadline = Clock.monotonic() + loader.max_load_time
   loop {
     invariant keeps_the_room(old @switcher, @switcher)
 
@@ -410,7 +411,7 @@ fn Daemon.start(edit self, name: Text) {
 
   folder = copy @apps_folder
   time_left = deadline - Clock.monotonic()
-  (_, started) = tasks.race(() => @tend_apps(), () => processes.load(folder, name, time_left))
+  (_, started) = tasks.race(() => @tend_apps(), () => loader.load(folder, name, time_left))
   @handle_reports()
   @processes.add(name, started)
 }

@@ -2,11 +2,11 @@
 // input and writes reports on its standard output, one to a line. Its errors are passed to the log.
 import children
 import exec
-import io
 import streams
 import tasks
 import unix
 import ./app { AppLimit, Ticket, Work }
+import ./loader { CannotStart }
 import ./log
 import ./orphans { Orphans }
 import ./roster { Ending, Transition }
@@ -20,16 +20,11 @@ const max_queued_bytes = 64 << 10
 // The most that `Children` reads from a stream at a time.
 const full_read_bytes = 64 << 10
 
-// This has to run out before the library's own limit of 30s does. See `load`.
-pub const max_load_time = 29.5s
-
 // How long an ended app's processes are waited for, and how often its orphans are looked at.
 const max_dying_time = 10s
 const orphan_interval = 20ms
 
 pub type Report = saved(Ticket) | work(Work?) | exited(Ending)
-
-pub data CannotStart { reason: Text }
 
 type Link {
   lines: streams.LineReader = streams.LineReader.new(max_report_bytes),
@@ -49,62 +44,6 @@ pub type Processes {
 }
 
 pub fn Processes.new() -> Processes { Processes { orphans: Orphans.new() } }
-
-fn command_for(folder: Path, name: Str) -> Command {
-  // As a Path, the name can only choose among the programs in the folder.
-  program: Path = "{folder}/{name}"
-  exec.any_program(exec.path_argument(program))
-}
-
-// Returns none if the name is an executable file in the folder. It starts nothing.
-pub fn why_not_executable(folder: Path, name: Str) -> CannotStart? {
-  exec.check_exists(command_for(folder, name)) catch e { return CannotStart { reason: "{e}" } }
-  none
-}
-
-// Starts an app's program, for `add`. That takes as long as its disk does. Returns none if it's
-// given up.
-pub fn load(folder: Path, name: Str, time_left: Duration = max_load_time) -> exec.StartResult? {
-  // An app shares no stream with the daemon, so whoever reads those can't block it or kill it.
-  claim before exec.start(_, given) {
-    given.input is :pipe and given.output is :pipe and given.error is :pipe
-  }
-
-  options = exec.Start {
-    input: :pipe,
-    output: :pipe,
-    error: :pipe,
-    // A tree is killed as a whole, even if the daemon is, so nothing is left frozen forever.
-    group: :tree(0s),
-  }
-
-  // Canceling a start only asks the process that loads the app to stop, which it can't while it's
-  // stuck. The library would then keep blocking to wait for it, and the app could yet run.
-  earlier = own_children()
-  (started, is_given_up) = tasks.race(
-    () => exec.start(command_for(folder, name), options),
-    () => {
-      if tasks.sleep(time_left) is not :woke { return false }
-      if earlier is some(pids) { kill_new_child(pids) }
-      true
-    },
-  )
-
-  if is_given_up { none } else { started }
-}
-
-// Returns none if the system won't say. An app's process isn't among them, but its parent is.
-fn own_children() -> Set<Int>? {
-  listing = io.read_text("/proc/thread-self/children") catch _ { return none }
-  Set.of(listing.words().filter_map(word => word.to_int()))
-}
-
-fn kill_new_child(earlier: Set<Int>) {
-  :ok(adopted) = Exec.adopted() else return
-  for pid in own_children() else Set() {
-    if not earlier.has(pid) and not adopted.has(pid) { _ = ProcessControl.signal(pid, :kill) }
-  }
-}
 
 // An app that has been ended keeps its name and its room until all its processes are gone.
 pub fn Processes.can_add(self, name: Text, max_apps: AppLimit?) -> Bool {

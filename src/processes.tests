@@ -11,7 +11,7 @@ with Exec, Scripts = FakeExec.new(),
 fn with_game(steps: List<ScriptStep>) -> Processes {
   Exec.register("apps/game", Script { steps })
   var processes = Processes.new()
-  processes.add("game", load("apps", "game"))
+  processes.add("game", loader.load("apps", "game"))
   processes
 }
 
@@ -86,7 +86,7 @@ test "a program that's missing or can't be run doesn't start" {
   Exec.register("apps/text", Script { runnable: false })
   var processes = Processes.new()
   name = each("text", "absent")
-  expect processes.add(name, load("apps", name)) fails CannotStart { .. }
+  expect processes.add(name, loader.load("apps", name)) fails CannotStart { .. }
 }
 
 test "a turn thaws the app, and tells it how long it has" {

@@ -2,13 +2,13 @@
 import error
 import net
 import tasks
-import ./processes
+import ./loader
 import ./requests { Refused }
 
 pub const usual_reply_time = 30s
 
 // A launch may wait its turn as long as any command, and then has its own load to wait for.
-pub const launch_reply_time = usual_reply_time + processes.max_load_time + 5s
+pub const launch_reply_time = usual_reply_time + loader.max_load_time + 5s
 
 // Sends one command, and returns the lines of its reply that come before "ok".
 pub fn send(socket: Path, command: Str, reply_time: Duration) -> Text {
