@@ -6,7 +6,8 @@ import ./app { AppLimit, Policy, limit_text }
 import ./clients { Clients }
 import ./loader { CannotStart }
 import ./log
-import ./processes { Processes, Report }
+import ./processes { Processes }
+import ./protocol { Report }
 import ./requests { Refused, Request }
 import ./roster { Move }
 import ./switcher { Refusal, Switcher }

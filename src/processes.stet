@@ -2,33 +2,26 @@
 // input and writes reports on its standard output, one to a line. Its errors are passed to the log.
 import children
 import exec
-import streams
 import tasks
 import unix
-import ./app { AppLimit, Ticket, Work }
+import ./app { AppLimit }
+import ./error_lines { ErrorLines }
 import ./loader { CannotStart }
 import ./log
 import ./orphans { Orphans }
+import ./protocol { Report, ReportReader }
 import ./roster { Ending, Transition }
-
-// No report is this long. Other output, of any length, is skipped.
-const max_report_bytes = 256
 
 // How much may wait for an app that isn't reading, beyond what its pipe holds.
 const max_queued_bytes = 64 << 10
-
-// The most that `Children` reads from a stream at a time.
-const full_read_bytes = 64 << 10
 
 // How long an ended app's processes are waited for, and how often its orphans are looked at.
 const max_dying_time = 10s
 const orphan_interval = 20ms
 
-pub type Report = saved(Ticket) | work(Work?) | exited(Ending)
-
 type Link {
-  lines: streams.LineReader = streams.LineReader.new(max_report_bytes),
-  cut_error_line: List<u8> = [],
+  output: ReportReader = ReportReader.new(),
+  errors: ErrorLines = ErrorLines.new(),
   // A notice that didn't fit in the queue. Each replaces the last, so only the latest is kept.
   unsent: Text? = none,
   // When the app was closed. Nothing more is reported of this process then, not even its exit.
@@ -109,7 +102,7 @@ pub fn Processes.carry_out(edit self, transition: Transition) {
   if transition.to == transition.from { return }
   if transition.to is :closed { @kill(transition.name) }
   if signal_for(transition) is some(signal) { @signal_group(transition.name, signal) }
-  if notice_for(transition) is some(notice) { @notify(transition.name, notice) }
+  if protocol.notice_for(transition) is some(notice) { @notify(transition.name, notice) }
 }
 
 fn signal_for(transition: Transition) -> unix.SignalKind? {
@@ -123,16 +116,6 @@ fn signal_for(transition: Transition) -> unix.SignalKind? {
     (_, :frozen(_)) => :stop
     (:frozen(_), _) => :cont
     else => none
-  }
-}
-
-fn notice_for(transition: Transition) -> Text? {
-  match transition.to {
-    :shown(role) => if role.has_focus { "focus\n" } else { "blur\n" }
-    :saving(_) if transition.from is :saving(_) => none  // It has been asked already.
-    :saving(save) => "save {save.ticket} {(save.deadline - transition.at).ms()}\n"
-    :background(turn) => "turn {turn.work.name} {(turn.ends - transition.at).ms()}\n"
-    :closed | :frozen(_) => none
   }
 }
 
@@ -166,7 +149,7 @@ fn Processes.notify(edit self, name: Text, notice: Text) {
 
 // Returns false if the app isn't reading. Input mustn't overtake the notice that gives the focus.
 pub fn Processes.send_input(edit self, name: Text, button: Str) -> Bool {
-  @links[name].unsent is none and @running.send(name, "input {button}\n") is :queued
+  @links[name].unsent is none and @running.send(name, protocol.input_notice(button)) is :queued
 }
 
 // Waits for something to report. Canceling it loses nothing.
@@ -182,13 +165,13 @@ pub fn Processes.take_reports(edit self) -> List<(Text, Report)> {
       :output(name, bytes) => {
         edit link = @links.get(name) else panic("each child has a link")
         if link.ended is not none { continue }
-        for report in link.read(bytes) { reports.push((name, report)) }
+        for report in link.output.read(bytes) { reports.push((name, report)) }
       }
       :writable(name) => if @links[name].unsent.take() is some(notice) { @notify(name, notice) }
-      :error(name, bytes) => log.pass_on(name, @links[name].read_errors(bytes))
+      :error(name, bytes) => log.pass_on(name, @links[name].errors.read(bytes))
       :exited(name, result) => {
         edit link = @links.get(name) else panic("each child has a link")
-        log.pass_on(name, replace(edit link.cut_error_line, []))
+        log.pass_on(name, link.errors.finish())
         if link.ended is none { reports.push((name, :exited(ending_of(result.status)))) }
         link.ended = link.ended else Clock.monotonic()
         link.has_exited = true
@@ -229,32 +212,6 @@ pub fn Processes.kill_all(edit self) {
   while not @running.is_empty() {
     @wait()
     _ = @take_reports()
-  }
-}
-
-fn Link.read(edit self, take bytes: List<u8>) -> List<Report> {
-  var reports = List<Report>()
-  loop {
-    has_line = @lines.next_from_buffer(edit bytes, false) catch streams.LineTooLong(_) { continue }
-    if not has_line { return reports }
-    if parse_report(@lines.line()) is some(report) { reports.push(report) }
-  }
-}
-
-// A full read may stop in the middle of a line. That waits for its end, or another app could split
-// it.
-fn Link.read_errors(edit self, take bytes: List<u8>) -> List<u8> {
-  last_break = if bytes.size >= full_read_bytes { bytes.find_last('\n') } else { none }
-  cut_line = bytes.split_off(if last_break is some(at) { at + 1 } else { bytes.size })
-  replace(edit @cut_error_line, cut_line) + bytes
-}
-
-fn parse_report(line: [u8]) -> Report? {
-  match (try line.utf8()).cut(' ') {
-    ("saved", some(ticket)) => :saved(try ticket.to_int())
-    ("work", some("none")) => :work(none)
-    ("work", some(kind)) => :work(try Work.from_name(kind))
-    else => none
   }
 }
 

@@ -112,13 +112,6 @@ test "nothing more is heard from an app that's been ended, and its place is free
   expect processes.reports_within(1s).is_empty() and processes.can_add("game", 1)
 }
 
-test "a line of errors that a full read cuts is held until its end comes" {
-  lines = "a line\n".repeat(full_read_bytes / 7)
-  var link = Link {}
-  expect link.read_errors("{lines}a ".into_bytes()) == lines.bytes
-  expect link.read_errors(copy "line\nand a prompt: ".bytes) == "a line\nand a prompt: ".bytes
-}
-
 test "an ended app keeps its place while its orphan lives, but for no more than 10s" {
   (lifetime, kept_for) = each((3s, 3s), (1h, 10s))
   Exec.orphans.push(exec.Orphan { pid: 7, is_running: true })  // The daemon began with this one.
