@@ -37,19 +37,21 @@ fn Daemon.new(socket: Path, apps_folder: Path, policy: Policy) -> Daemon {
   }
 }
 
+spec fn has_added_no_app() -> Bool {
+  Processes.add never called and Processes.add_stuck_load never called
+}
+
 // It's the clock's latest reading, taken by a function that reads no reports and starts no app.
 spec fn is_the_time(now: Duration) -> Bool {
-  last Daemon.now returned now
-    and Processes.take_reports never called
-    and Processes.add never called
+  last Daemon.now returned now and Processes.handle_events never called and has_added_no_app()
 }
 
 spec fn is_the_time_after_reports(now: Duration) -> Bool {
-  last Daemon.now returned now and after Processes.take_reports returned _ { Daemon.now called }
+  last Daemon.now returned now and after Processes.handle_events returned _ { Daemon.now called }
 }
 
 spec fn was_reported(name: Text, report: Report) -> Bool {
-  last Processes.take_reports returned reports and reports.has((name, report))
+  last Processes.handle_events returned reports and reports.has((name, report))
 }
 
 spec fn was_requested(request: Request) -> Bool {
@@ -210,6 +212,7 @@ fn Daemon.handle_reports(edit self) {
 
   claim before Switcher.tick(_, now) { is_the_time_after_reports(now) }
   claim never uses Processes.add
+  claim never uses Processes.add_stuck_load
 
   // However much the apps have to say, their time is checked.
   claim Switcher.tick called
@@ -217,7 +220,8 @@ fn Daemon.handle_reports(edit self) {
   claim keeps_the_room(old @switcher, @switcher)
 
   // The clock is read second, so that an answer never counts from before it was read.
-  reports = @processes.take_reports()
+  reports = @processes.handle_events()
+  @processes.free_places()
   now = @now()
   @switcher.tick(now)
   for (name, report) in reports {
@@ -398,7 +402,7 @@ fn Daemon.start(edit self, name: Text) {
     last Processes.can_add(_, asked, limit) returned true
       and asked == loaded
       and limit == old @switcher.roster.policy.max_apps
-      and Processes.add never called
+      and has_added_no_app()
   }
 
   deadline = Clock.monotonic() + loader.max_load_time
@@ -412,8 +416,13 @@ fn Daemon.start(edit self, name: Text) {
 
   folder = copy @apps_folder
   time_left = deadline - Clock.monotonic()
-  (_, started) = tasks.race(() => @tend_apps(), () => loader.load(folder, name, time_left))
+  (_, loaded) = tasks.race(() => @tend_apps(), () => loader.load(folder, name, time_left))
   @handle_reports()
+  started = take loaded else {
+    @processes.add_stuck_load(name)
+    fail CannotStart { reason: "it didn't load in time" }
+  }
+
   @processes.add(name, started)
 }
 

@@ -2,10 +2,10 @@
 // a second. The daemon adopts any that take longer to die, so that it can tell when they're gone.
 import exec
 
-pub type Orphans {
-  known: Set<Int>,  // all that the daemon had at the last look
-  by_app: Map<Text, Set<Int>> = Map(),
-}
+pub type Orphans { known: Set<Int> }  // all that the daemon had at the last look
+
+// The orphans that a look found, and those of them that weren't there at the last one.
+pub data Sighting { present: Set<Int>, new: Set<Int> }
 
 // The daemon may have been started with children, and those are no app's.
 pub fn Orphans.new() -> Orphans {
@@ -13,30 +13,15 @@ pub fn Orphans.new() -> Orphans {
   Orphans { known: list_and_reap() else Set() }
 }
 
-// The library has stopped tracking this app, so it may have orphans until a look finds none.
-pub fn Orphans.watch(edit self, name: Text) { _ = @by_app.get_or_insert(name, Set()) }
-
-pub fn Orphans.forget(edit self, name: Text) { _ = @by_app.swap_remove(name) }
-
-pub fn Orphans.may_be_left_by(self, name: Text) -> Bool { @by_app.has(name) }
-
-// Nothing says whose a new orphan is, so it counts for every app that's watched. That has to
-// include those whose ends are yet to be reported, which `untracked_apps` is asked for after the
-// look.
-pub fn Orphans.look(edit self, untracked_apps: fn() -> List<Text>) {
-  present = list_and_reap() else return
-  new = present.difference(@known)
-  if not new.is_empty() {
-    for name in untracked_apps() { @watch(name) }
-  }
-
-  for _, edit pids in @by_app { pids = pids.intersection(present).union(new) }
-  @by_app.retain((_, pids) => not pids.is_empty())
-  @known = present
+// Returns none if the system won't say.
+pub fn Orphans.look(edit self) -> Sighting? {
+  present = try list_and_reap()
+  earlier = replace(edit @known, present)
+  Sighting { new: present.difference(earlier), present }
 }
 
-// Returns none if the system won't say. One that has just died is listed a last time, since its own
-// children may only show up at the next look.
+// One that has just died is listed a last time, since its own children may only show up at the next
+// look.
 fn list_and_reap() -> Set<Int>? {
   :ok(running) = Exec.adopted() else return none
   :ok(dead) = Exec.unreaped() else return none

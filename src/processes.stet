@@ -1,5 +1,5 @@
-// The apps' real processes. Each has a process group of its own, reads notices on its standard
-// input and writes reports on its standard output, one to a line. Its errors are passed to the log.
+// The apps' real processes, from when they've loaded until they're gone. Each app has a process
+// group of its own, and pipes for its notices, its reports and its errors.
 import children
 import exec
 import tasks
@@ -8,7 +8,7 @@ import ./app { AppLimit }
 import ./error_lines { ErrorLines }
 import ./loader { CannotStart }
 import ./log
-import ./orphans { Orphans }
+import ./orphans { Orphans, Sighting }
 import ./protocol { Report, ReportReader }
 import ./roster { Ending, Transition }
 
@@ -19,15 +19,20 @@ const max_queued_bytes = 64 << 10
 const max_dying_time = 10s
 const orphan_interval = 20ms
 
+// How far gone an app is. Once it has ended, nothing more is reported of it, not even its exit.
+type Stage =
+  | open
+  | killed(ended: MonotonicTime)     // Its main process is yet to be seen to exit.
+  | lingering(ended: MonotonicTime)  // Only its orphans can be left.
+
+// An app's place, which it holds from its load until all its processes are gone.
 type Link {
+  stage: Stage = :open,
+  orphans: Set<Int> = Set(),  // those that may be its own, as of the last look
   output: ReportReader = ReportReader.new(),
   errors: ErrorLines = ErrorLines.new(),
   // A notice that didn't fit in the queue. Each replaces the last, so only the latest is kept.
   unsent: Text? = none,
-  // When the app was closed. Nothing more is reported of this process then, not even its exit.
-  ended: MonotonicTime? = none,
-  // The library has nothing more to tell of it, so only its orphans can be left.
-  has_exited: Bool = false,
 }
 
 pub type Processes {
@@ -53,15 +58,8 @@ pub fn Processes.fit_within(self, max_apps: AppLimit?) -> Bool {
   @links.size <= limit
 }
 
-pub fn Processes.add(edit self, name: Text, take loaded: exec.StartResult?) {
+pub fn Processes.add(edit self, name: Text, take started: exec.StartResult) {
   require not @links.has(name)
-
-  started = take loaded else {
-    // The process that was stuck is an orphan now, and may be as slow to die as any.
-    @links[name] = Link { ended: Clock.monotonic(), has_exited: true }
-    @orphans.watch(name)
-    fail CannotStart { reason: "it didn't load in time" }
-  }
 
   match started {
     :started(_) => {}
@@ -73,6 +71,13 @@ pub fn Processes.add(edit self, name: Text, take loaded: exec.StartResult?) {
   stop = exec.StopOptions { read_after: 0s }
   if not @running.add(name, started, stop: stop) { panic("each child has a link") }
   @links[name] = Link {}
+}
+
+// The process of a load that was given up is an orphan, and may be as slow to die as any.
+pub fn Processes.add_stuck_load(edit self, name: Text) {
+  require not @links.has(name)
+
+  @links[name] = Link { stage: :lingering(Clock.monotonic()) }
 }
 
 pub fn Processes.pid(self, name: Text) -> Int? { Exec.pid(try @running.child(name)) }
@@ -136,8 +141,8 @@ fn Processes.signal_group(edit self, name: Text, signal: unix.SignalKind) {
 
 fn Processes.kill(edit self, name: Text) {
   edit link = @links.get(name) else return  // It has exited by itself.
-  if link.ended is not none { return }
-  link.ended = Clock.monotonic()
+  if link.stage is not :open { return }
+  link.stage = :killed(Clock.monotonic())
   @running.stop(name)
 }
 
@@ -152,57 +157,74 @@ pub fn Processes.send_input(edit self, name: Text, button: Str) -> Bool {
   @links[name].unsent is none and @running.send(name, protocol.input_notice(button)) is :queued
 }
 
-// Waits for something to report. Canceling it loses nothing.
+fn Processes.is_any_lingering(self) -> Bool { @links.any((_, link) => link.stage is :lingering(_)) }
+
+// Waits for an event, or until it's time for `free_places` again. Canceling it loses nothing.
 pub fn Processes.wait(edit self) {
-  has_orphans = @links.any((_, link) => link.has_exited)
-  tasks.limit_waits(if has_orphans { orphan_interval } else { forever }, () => @running.wait())
+  tasks.limit_waits(
+    if @is_any_lingering() { orphan_interval } else { forever },
+    () => @running.wait(),
+  )
 }
 
-pub fn Processes.take_reports(edit self) -> List<(Text, Report)> {
+// Deals with each event that `wait` found, and returns the reports among them.
+pub fn Processes.handle_events(edit self) -> List<(Text, Report)> {
   var reports = List<(Text, Report)>()
   while @running.next() is some(event) {
     match take event {
-      :output(name, bytes) => {
-        edit link = @links.get(name) else panic("each child has a link")
-        if link.ended is not none { continue }
-        for report in link.output.read(bytes) { reports.push((name, report)) }
+      :output(name, bytes) => for report in @links[name].read(bytes) {
+        reports.push((name, report))
       }
-      :writable(name) => if @links[name].unsent.take() is some(notice) { @notify(name, notice) }
       :error(name, bytes) => log.pass_on(name, @links[name].errors.read(bytes))
+      :writable(name) => if @links[name].unsent.take() is some(notice) { @notify(name, notice) }
       :exited(name, result) => {
-        edit link = @links.get(name) else panic("each child has a link")
+        edit link = @links[name]
         log.pass_on(name, link.errors.finish())
-        if link.ended is none { reports.push((name, :exited(ending_of(result.status)))) }
-        link.ended = link.ended else Clock.monotonic()
-        link.has_exited = true
-        @orphans.watch(name)
+        if link.stage is :open { reports.push((name, :exited(ending_of(result.status)))) }
+        link.stage =
+          :lingering(if link.stage is :killed(ended) { ended } else { Clock.monotonic() })
       }
     }
   }
 
-  if @links.any((_, link) => link.has_exited) { @forget_those_gone() }
   reports
 }
 
-fn Processes.forget_those_gone(edit self) {
-  @orphans.look(() => @links.filter_map((name, link) => {
-    is_tracked = @running.child(name) is some(child) and not Exec.has_ended(child)
-    if is_tracked or link.has_exited { none } else { name }
-  }))
+fn Link.read(edit self, take output: List<u8>) -> List<Report> {
+  if @stage is :open { @output.read(output) } else { [] }
+}
+
+// Frees the room and the name of each ended app whose processes are gone, or have had their time.
+pub fn Processes.free_places(edit self) {
+  if not @is_any_lingering() { return }
+  sighting = @orphans.look()
+  if sighting is some(seen) { @assign_orphans(seen) }
 
   now = Clock.monotonic()
-  exited: List<Text> =
-    @links.filter_map((name, link) => if link.has_exited { copy name } else { none })
-  for name in exited {
-    if @orphans.may_be_left_by(name) {
-      if @links[name].ended is some(ended) and now - ended < max_dying_time { continue }
+  lingering: List<(Text, MonotonicTime)> = @links.filter_map((name, link) => {
+    if link.stage is :lingering(ended) { some((copy name, ended)) } else { none }
+  })
+
+  for (name, ended) in lingering {
+    if sighting is none or not @links[name].orphans.is_empty() {
+      if now - ended < max_dying_time { continue }
       log.line(
         "{name} is taken for gone, though it still has processes {max_dying_time} after it ended"
       )
-      @orphans.forget(name)
     }
 
     _ = @links.swap_remove(name)
+  }
+}
+
+// Nothing says whose a new orphan is, so it counts for every app that the library has stopped
+// tracking. That includes any whose exit is yet to be handled, so the stage can't be used for this.
+fn Processes.assign_orphans(edit self, seen: Sighting) {
+  for name, edit link in @links {
+    if not link.orphans.is_empty() { link.orphans = link.orphans.intersection(seen.present) }
+    if seen.new.is_empty() { continue }
+    is_tracked = @running.child(name) is some(child) and not Exec.has_ended(child)
+    if not is_tracked { link.orphans.add_all(seen.new) }
   }
 }
 
@@ -211,7 +233,8 @@ pub fn Processes.kill_all(edit self) {
   for name in @links.keys() { @kill(name) }
   while not @running.is_empty() {
     @wait()
-    _ = @take_reports()
+    _ = @handle_events()
+    @free_places()
   }
 }
 

@@ -8,10 +8,12 @@ with Exec, Scripts = FakeExec.new(),
   Fs, Disk, FileInfo, FileControl = FakeDisk.new(),
   Process, ProcessControl = unix.FakeProcess.new()
 
+fn started(name: Str) -> exec.StartResult { loader.load("apps", name) else panic("it's stuck") }
+
 fn with_game(steps: List<ScriptStep>) -> Processes {
   Exec.register("apps/game", Script { steps })
   var processes = Processes.new()
-  processes.add("game", loader.load("apps", "game"))
+  processes.add("game", started("game"))
   processes
 }
 
@@ -33,7 +35,8 @@ fn Processes.reports_within(edit self, time: Duration) -> List<Report> {
   tasks.limit_waits(time, () => {
     while not tasks.is_canceled() {
       @wait()
-      for (_, report) in @take_reports() { reports.push(report) }
+      for (_, report) in @handle_events() { reports.push(report) }
+      @free_places()
     }
   })
 
@@ -86,7 +89,7 @@ test "a program that's missing or can't be run doesn't start" {
   Exec.register("apps/text", Script { runnable: false })
   var processes = Processes.new()
   name = each("text", "absent")
-  expect processes.add(name, loader.load("apps", name)) fails CannotStart { .. }
+  expect processes.add(name, started(name)) fails CannotStart { .. }
 }
 
 test "a turn thaws the app, and tells it how long it has" {
@@ -123,4 +126,27 @@ test "an ended app keeps its place while its orphan lives, but for no more than 
 
   Exec.orphans[1].is_running = lifetime > kept_for
   expect processes.reports_within(200ms).is_empty() and processes.can_add("game", 1)
+}
+
+test "a load that was given up keeps its place while its orphan lives" {
+  var processes = Processes.new()
+  processes.add_stuck_load("game")
+  Exec.orphans.push(exec.Orphan { pid: 7, is_running: true })
+  expect processes.reports_within(3s).is_empty() and not processes.can_add("game", none)
+
+  Exec.orphans[0].is_running = false
+  expect processes.reports_within(200ms).is_empty() and processes.can_add("game", 1)
+}
+
+test "an ended app keeps its place for 10s if the system won't list the orphans" {
+  var processes = with_game([:read_to_end])
+  processes.follow([saving, :closed])
+  processes.wait()
+  expect processes.handle_events().is_empty()
+  for (delay, is_free) in [(9.9s, false), (200ms, true)] {
+    _ = tasks.sleep(delay)
+    Exec.adopted.answer_next(:failed(:denied))
+    processes.free_places()
+    expect processes.can_add("game", none) == is_free
+  }
 }
