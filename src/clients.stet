@@ -22,7 +22,8 @@ pub type Clients {
   open: conns.Conns<ClientId> = conns.Conns<ClientId>.new(limits),
   // The clients whose commands haven't all arrived yet.
   unfinished: Map<ClientId, streams.LineReader> = Map(),
-  held: Deque<(ClientId, Request)> = Deque.of([]),  // the commands that `send_replies` came across
+  // The commands that arrived while the daemon was busy, oldest first.
+  held: Deque<(ClientId, Request)> = Deque.of([]),
   last_id: ClientId = 0,
 }
 
@@ -33,13 +34,19 @@ pub fn Clients.wait(edit self) {
   if @held.is_empty() { @open.wait_and_accept([@listener.id()]) }
 }
 
-// Sends replies until it's canceled, and takes no new connections.
+// Sends replies until it's canceled, for a daemon that's too busy to carry out commands. It takes
+// no new connections, but the open ones can still send theirs.
 pub fn Clients.send_replies(edit self) {
   while not tasks.is_canceled() {
-    // Nothing is sent while any event is left.
-    while @read_request() is some(request) { @held.push_back(request) }
+    @hold_requests()
     @open.wait()
   }
+}
+
+// `Conns.wait` returns at once, and sends nothing, while it has an event that hasn't been taken. So
+// a command that arrives has to be read, and is kept for `next_request`.
+fn Clients.hold_requests(edit self) {
+  while @read_request() is some(request) { @held.push_back(request) }
 }
 
 // Each request has to be given to `answer` or `refuse`. If more are left, `wait` returns at once.

@@ -131,7 +131,7 @@ pub fn serve(socket: Path, apps_folder: Path, policy: Policy, signals: sockets.S
   while not daemon.is_done() {
     invariant daemon.is_caught_up()
 
-    (_, signal) = tasks.race(() => daemon.wait(), () => signals.next())
+    (_, signal) = tasks.race(() => daemon.wait(:apps_and_commands), () => signals.next())
     daemon.handle_reports()
     if signal is none { daemon.start_waiting_app() }  // A signal is about to call the wait off.
     daemon.handle_request()
@@ -169,22 +169,29 @@ fn Daemon.now(self) -> Duration {
   Clock.monotonic() - @started
 }
 
-fn Daemon.time_to_sleep(self) -> Duration {
-  // No transition is left waiting while the daemon sleeps.
-  proved require @is_caught_up()
+// While a command is being carried out, or an app loads, other commands have to wait their turn.
+type Awaited = apps_and_commands | apps_only
 
+fn Daemon.time_to_sleep(self, awaited: Awaited) -> Duration {
+  // The last command may have left room for the waiting app.
+  if awaited is :apps_and_commands and @switcher.ready_to_start() is not none { return 0s }
   if @switcher.next_due() is some(due) { due - @now() } else { forever }
 }
 
-fn Daemon.wait(edit self) {
+// Sleeps until there's something to do. Replies go out either way, since a waiting app may load
+// right after the command that made room for it.
+fn Daemon.wait(edit self, awaited: Awaited) {
+  // No transition is left waiting while the daemon sleeps.
   proved require @is_caught_up()
 
   claim Processes.wait called
 
-  // The last command may have left room for the waiting app.
-  time = if @switcher.ready_to_start() is none { @time_to_sleep() } else { 0s }
-  tasks.limit_waits(time, () => {
-    tasks.cancel_when_with(edit @processes, () => @clients.wait(), (edit apps) => apps.wait())
+  tasks.limit_waits(@time_to_sleep(awaited), () => {
+    tasks.cancel_when_with(
+      edit @processes,
+      () => if awaited is :apps_only { @clients.send_replies() } else { @clients.wait() },
+      (edit apps) => apps.wait(),
+    )
   })
 }
 
@@ -323,10 +330,7 @@ fn Daemon.set_limit(edit self, limit: AppLimit?) {
   @carry_out()
 
   // The limit holds from the reply onward, so apps that were ended have to be gone by then.
-  while not @processes.fit_within(limit) {
-    @wait_for_apps()
-    @handle_reports()
-  }
+  @wait_for_processes(running => running.fit_within(limit))
 }
 
 // The process starts first, so that the screen doesn't change if it can't.
@@ -406,13 +410,9 @@ fn Daemon.start(edit self, name: Text) {
   }
 
   deadline = Clock.monotonic() + loader.max_load_time
-  loop {
-    invariant keeps_the_room(old @switcher, @switcher)
-
-    @handle_reports()
-    if @processes.can_add(name, @switcher.roster.policy.max_apps) { break }
-    @wait_for_apps()
-  }
+  limit = @switcher.roster.policy.max_apps
+  @handle_reports()
+  @wait_for_processes(running => running.can_add(name, limit))
 
   folder = copy @apps_folder
   time_left = deadline - Clock.monotonic()
@@ -426,27 +426,26 @@ fn Daemon.start(edit self, name: Text) {
   @processes.add(name, started)
 }
 
+// Tends the apps until enough of the ended ones' processes have gone.
+fn Daemon.wait_for_processes(edit self, are_few_enough: fn(Processes) -> Bool) {
+  proved require @is_caught_up()
+
+  while not are_few_enough(@processes) {
+    invariant keeps_the_room(old @switcher, @switcher)
+
+    @wait(:apps_only)
+    @handle_reports()
+  }
+}
+
 // Runs until it's canceled, and leaves the reports that its last wait found for the caller.
 fn Daemon.tend_apps(edit self) {
   while not tasks.is_canceled() {
     invariant keeps_the_room(old @switcher, @switcher)
 
     @handle_reports()
-    @wait_for_apps()
+    @wait(:apps_only)
   }
-}
-
-// A waiting app may load right after the command that made room, whose reply still has to go out.
-fn Daemon.wait_for_apps(edit self) {
-  proved require @is_caught_up()
-
-  tasks.limit_waits(@time_to_sleep(), () => {
-    tasks.cancel_when_with(
-      edit @processes,
-      () => @clients.send_replies(),
-      (edit apps) => apps.wait(),
-    )
-  })
 }
 
 // Returns the time for a command. A deadline may have passed since the time was last checked.

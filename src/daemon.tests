@@ -21,7 +21,7 @@ fn with_departed_script(steps: List<ScriptStep>, scene: fn(edit Daemon)) {
       var daemon = Daemon.new("switcher.sock", "apps", policy)
       daemon.play(:launch("game"))
       daemon.play(:home)
-      tasks.limit_waits(1ms, () => daemon.wait())  // This sends the notices.
+      tasks.limit_waits(1ms, () => daemon.wait(:apps_and_commands))  // This sends the notices.
       scene(edit daemon)
     } catch _ {
       panic("the game didn't start")
