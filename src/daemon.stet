@@ -10,6 +10,8 @@ import ./processes { Processes }
 import ./protocol { Report }
 import ./requests { Refused, Request }
 import ./roster { Move }
+import ./shutdown { Shutdown }
+import ./status
 import ./switcher { Refusal, Switcher }
 import ./timeline { Timeline }
 
@@ -20,8 +22,7 @@ type Daemon {
   timeline: Timeline,
   processes: Processes,
   clients: Clients,
-  is_stopping: Bool = false,
-  lost: List<Text> = [],  // the apps that have ended unsaved since it began to stop
+  shutdown: Shutdown? = none,  // once a signal to stop has come
 }
   // Every time is counted from the same start.
   claim every method { @started == old @started }
@@ -106,7 +107,7 @@ pub fn serve(socket: Path, apps_folder: Path, policy: Policy, signals: sockets.S
   claim never uses Processes.carry_out except [Daemon.carry_out]
   claim never uses Processes.signal_group except [Processes.carry_out]
   claim never uses Processes.kill except [Processes.carry_out, Processes.kill_all]
-  claim never uses Processes.kill_all except [Daemon.close_apps]
+  claim never uses Processes.kill_all except [Daemon.kill_apps]
 
   // Nothing else signals an app, but for the library as it cleans up after one.
   claim never uses Exec.signal except [
@@ -138,7 +139,7 @@ pub fn serve(socket: Path, apps_folder: Path, policy: Policy, signals: sockets.S
     if signal is not none { daemon.begin_stopping() }
   }
 
-  daemon.close_apps()
+  daemon.kill_apps()
 }
 
 spec fn Daemon.is_caught_up(self) -> Bool { @switcher.roster.transitions.is_empty() }
@@ -147,20 +148,19 @@ fn Daemon.begin_stopping(edit self) {
   claim before Daemon.switch(_, move) { move is :home }
   claim @is_caught_up()
 
-  @is_stopping = true
+  if not @is_stopping() { @shutdown = Shutdown.new() }
   @switch(:home) catch _ { panic("going home is never refused") }
 }
 
-fn Daemon.is_done(self) -> Bool { @is_stopping and not @switcher.roster.is_any_saving() }
+fn Daemon.is_stopping(self) -> Bool { @shutdown is not none }
 
-// The timeline ends with the daemon, so the log says whose progress is lost.
-fn Daemon.close_apps(edit self) {
+fn Daemon.is_done(self) -> Bool { @is_stopping() and not @switcher.roster.is_any_saving() }
+
+// Ends every app at once, as the daemon exits.
+fn Daemon.kill_apps(edit self) {
   @processes.kill_all()
-  for name, each in @switcher.roster.apps {
-    if each.state.is_unsaved() { @lost.push(name) }
-  }
-
-  for name in @lost { log.line("{name} was closed without having saved") }
+  shutdown = @shutdown else panic("it only exits after a signal to stop")
+  for name in shutdown.lost(@switcher.roster) { log.line("{name} was closed without having saved") }
 }
 
 fn Daemon.now(self) -> Duration {
@@ -280,7 +280,7 @@ fn Daemon.respond(edit self, request: Request) -> Text {
     :input(button) => @send_input(button)
     :set_limit(limit) => @set_limit(limit)
     :show_limit => return "limit: {limit_text(@switcher.roster.policy.max_apps)}\n"
-    :status => return @status()
+    :status => return status.text(@switcher, @processes)
     :timeline => return @timeline.text()
   }
 
@@ -288,7 +288,7 @@ fn Daemon.respond(edit self, request: Request) -> Text {
 }
 
 fn Daemon.refuse_if_stopping(self) {
-  if @is_stopping { fail Refused { reason: "the daemon is stopping" } }
+  if @is_stopping() { fail Refused { reason: "the daemon is stopping" } }
 }
 
 fn Daemon.close(edit self, name: Text) {
@@ -489,21 +489,6 @@ fn Daemon.carry_out(edit self) {
   for transition in @switcher.take_transitions() {
     @processes.carry_out(transition)
     @timeline.add(transition)
-    if @is_stopping and transition.to is :closed and transition.from.is_unsaved() {
-      @lost.push(transition.name)
-    }
+    if edit @shutdown is some(shutdown) { shutdown.note(transition) }
   }
-}
-
-fn Daemon.status(self) -> Text {
-  var text = "focus: {@switcher.focus() else "(home screen)"}\n"
-  if @switcher.waiting is some(wait) { text.add("waiting: {wait.name}\n") }
-  for name, each in @switcher.roster.apps {
-    if each.state is :closed { continue }
-    pid = @processes.pid(name) else continue
-    work = if each.work is some(kind) { "  {kind.name}" } else { "" }
-    text.add("{name.pad_end(10)}  {timeline.label(each.state).pad_end(18)}  pid {pid}{work}\n")
-  }
-
-  text
 }
