@@ -57,7 +57,7 @@ pub type Event =
   | acknowledged(Ticket)  // It says that it has saved.
   | declared(Work?)       // It says what work it has for the background.
   | tick                  // Time has passed.
-  | exited                // It has exited, or the daemon is ending it.
+  | ended                 // It has exited, or is being killed, closed or evicted.
 
 pub fn State.role(self) -> Role? {
   if self is :shown(role) { role } else { none }
@@ -141,20 +141,20 @@ pub fn App.handle(edit self, event: Event, now: Duration, policy: Policy) {
     @state == :frozen(Rest { outcome: :saved, since: now })
   }
 
-  // A miss stays on the record until the app is shown again or exits.
-  claim if is_recorded_as(old @state, :unsaved) and event is not :show(_) | :exited {
+  // A miss stays on the record until the app is shown again or ends.
+  claim if is_recorded_as(old @state, :unsaved) and event is not :show(_) | :ended {
     is_recorded_as(@state, :unsaved)
   }
 
   // Only the player takes an app off the screen, and nothing freezes one that's on it.
-  claim if old @state is :shown(_) and event is not :show(_) | :leave | :exited {
+  claim if old @state is :shown(_) and event is not :show(_) | :leave | :ended {
     @state == old @state
   }
 
   claim if old @state is :shown(_) { @state is not :frozen(_) }
   claim if event is :show(role) { @state == :shown(role) }
   claim if @state is :shown(_) {
-    event is :show(_) or (@state == old @state and event is not :leave | :exited)
+    event is :show(_) or (@state == old @state and event is not :leave | :ended)
   }
 
   claim @left_at == if old @state is :shown(_) and event is :leave { now } else { old @left_at }
@@ -172,8 +172,8 @@ pub fn App.handle(edit self, event: Event, now: Duration, policy: Policy) {
   // Asking for a close changes nothing else about the save.
   claim if event is :close_after_save { @state == with_close(old @state) }
 
-  // An app has its whole time to save, unless it answers, exits or is brought back.
-  claim if old @state is :saving(save) and now < save.deadline and event is not :show(_) | :exited {
+  // An app has its whole time to save, unless it answers, ends or is brought back.
+  claim if old @state is :saving(save) and now < save.deadline and event is not :show(_) | :ended {
     @state == old @state or event == :acknowledged(save.ticket) or event is :close_after_save
   }
 
@@ -203,13 +203,13 @@ pub fn App.handle(edit self, event: Event, now: Duration, policy: Policy) {
     if now < turn.ends { @state == old @state } else { @state is :frozen(_) }
   }
 
-  // It has its whole turn too, unless it gives up that work, exits or is brought back.
-  claim if old @state is :background(turn) and now < turn.ends and event is not :show(_) | :exited {
+  // It has its whole turn too, unless it gives up that work, ends or is brought back.
+  claim if old @state is :background(turn) and now < turn.ends and event is not :show(_) | :ended {
     @state == old @state or (event is :declared(work) and work != turn.work)
   }
 
   // Nothing in the background undoes a save.
-  claim if is_recorded_as(old @state, :saved) and event is not :show(_) | :exited {
+  claim if is_recorded_as(old @state, :saved) and event is not :show(_) | :ended {
     is_recorded_as(@state, :saved)
   }
 
@@ -239,7 +239,7 @@ pub fn App.handle(edit self, event: Event, now: Duration, policy: Policy) {
       if @state is :background(turn) and work != turn.work { @freeze(turn.outcome, now) }
     }
     :tick => if @due(policy) is some(due) and now >= due { @move_on(now, policy) }
-    :exited => {
+    :ended => {
       @state = :closed
       @work = none
       @unanswered.clear()

@@ -274,7 +274,7 @@ fn Daemon.handle_request(edit self) {
 
 fn Daemon.respond(edit self, request: Request) -> Text {
   match request {
-    :play(move) => @play(move)
+    :play(move) => @start_and_switch(move)
     :close(name) => @close(name)
     :kill(name) => @kill(name)
     :input(button) => @send_input(button)
@@ -333,8 +333,9 @@ fn Daemon.set_limit(edit self, limit: AppLimit?) {
   @wait_for_processes(running => running.fit_within(limit))
 }
 
-// The process starts first, so that the screen doesn't change if it can't.
-fn Daemon.play(edit self, move: Move) {
+// Carries out a player's move. If that names a closed app, its process starts before the `switch`,
+// so that the screen doesn't change if it can't. An app that gets no room is left to wait for some.
+fn Daemon.start_and_switch(edit self, move: Move) {
   @refuse_if_stopping()
   if @switcher.roster.newcomer(move) is some(name) {
     if not @switcher.roster.has_room() {
@@ -458,6 +459,7 @@ fn Daemon.check_time(edit self) -> Duration {
   now
 }
 
+// Only changes the screen. It neither starts an app nor evicts one.
 fn Daemon.switch(edit self, move: Move) {
   claim before Switcher.play(_, given, now) { given == move and is_the_time(now) }
 

@@ -19,8 +19,8 @@ fn with_departed_script(steps: List<ScriptStep>, scene: fn(edit Daemon)) {
 
     {
       var daemon = Daemon.new("switcher.sock", "apps", policy)
-      daemon.play(:launch("game"))
-      daemon.play(:home)
+      daemon.start_and_switch(:launch("game"))
+      daemon.start_and_switch(:home)
       tasks.limit_waits(1ms, () => daemon.wait(:apps_and_commands))  // This sends the notices.
       scene(edit daemon)
     } catch _ {
@@ -51,7 +51,7 @@ test "a deadline that passes while another app is starting was missed, and not c
     expect daemon.switcher.next_due() == daemon.now() + 1ms
 
     sim.set_max_delay(10ms)  // Starting a program now takes a few milliseconds.
-    daemon.play(:launch("menu")) catch _ { panic("the menu didn't start") }
+    daemon.start_and_switch(:launch("menu")) catch _ { panic("the menu didn't start") }
     expect daemon.timeline.text().lines()[2].ends_with("missed the deadline for save 1")
     expect Exec.signals == [:stop]
   })
@@ -61,7 +61,7 @@ test "a deadline that has passed when its app is brought back was missed, and no
   (held_up_for, was_missed) = each((1998ms, false), (1999ms, true))
   with_departed_game(1h, (edit daemon) => {
     wait(held_up_for)
-    daemon.play(:launch("game")) catch _ { panic("it was refused") }
+    daemon.start_and_switch(:launch("game")) catch _ { panic("it was refused") }
     expect daemon.timeline.text().contains("missed the deadline for save 1") == was_missed
     expect daemon.timeline.text().contains("cut save 1 short") == not was_missed
     expect daemon.switcher.focus() == "game"

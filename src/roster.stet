@@ -109,7 +109,7 @@ pub fn Roster.apply(edit self, name: Text, event: Event, cause: Cause, now: Dura
 
   claim @state_of(name).role() == match event {
     :show(role) => some(role)
-    :leave | :exited => none
+    :leave | :ended => none
     else => (old self).state_of(name).role()
   }
 

@@ -1,4 +1,5 @@
-// What's on the screen, and how the player's moves change it.
+// The rules for all the apps together: what's on the screen and how the player's moves change it,
+// closing and killing an app, waiting for room, and the limit on how many are open.
 import ./app {
   AppLimit, Outcome, Policy, Rest, Role, State, Ticket, Turn, Work, is_overdue, is_recorded_as,
   with_close,
@@ -6,15 +7,7 @@ import ./app {
 import ./room
 import ./roster { Cause, Ending, Move, Roster, Transition, open_count }
 
-// With neither an app in front nor an overlay, it's the home screen.
-pub data Screen { front: Text? = none, overlay: Text? = none }
-
-pub fn Screen.role_of(self, name: Str) -> Role? {
-  if @overlay == name { return :overlay }
-  if @front != name { return none }
-  if @overlay is none { :foreground } else { :covered }
-}
-
+// Why a command is refused, in which case it changes nothing.
 pub type Refusal =
   | already_in_front
   | no_overlay
@@ -32,6 +25,15 @@ pub fn Refusal.message(self) -> Text {
     :no_room(name) => "no room for {name}"
     :too_few_safe(limit) => "too few apps are safe to evict for a limit of {limit}"
   }
+}
+
+// With neither an app in front nor an overlay, it's the home screen.
+pub data Screen { front: Text? = none, overlay: Text? = none }
+
+pub fn Screen.role_of(self, name: Str) -> Role? {
+  if @overlay == name { return :overlay }
+  if @front != name { return none }
+  if @overlay is none { :foreground } else { :covered }
 }
 
 pub fn Screen.after(self, move: Move) -> Screen {
@@ -156,26 +158,26 @@ pub fn Switcher.focus(self) -> Text? {
 // save, and the rest are as they were.
 spec fn follows_the_screen(
   was: Roster,
-  apps: Roster,
+  roster: Roster,
   name: Str,
   screen: Screen,
   now: Duration,
 ) -> Bool {
   if screen.role_of(name) is some(role) {
-    apps.state_of(name) == :shown(role)
+    roster.state_of(name) == :shown(role)
   } else if was.state_of(name) is :shown(_) {
-    apps.state_of(name) is :saving(save)
+    roster.state_of(name) is :saving(save)
       and save.ticket > was.last_ticket_of(name)
-      and save.ticket == apps.last_ticket_of(name)
+      and save.ticket == roster.last_ticket_of(name)
       and save.deadline == now + was.policy.save_time
       and not save.then_close
   } else {
-    apps.state_of(name) == was.state_of(name)
+    roster.state_of(name) == was.state_of(name)
   }
 }
 
-spec fn fits(apps: Roster, name: Str) -> Bool {
-  apps.state_of(name) is not :closed or apps.has_room()
+spec fn fits(roster: Roster, name: Str) -> Bool {
+  roster.state_of(name) is not :closed or roster.has_room()
 }
 
 pub fn Switcher.play(edit self, move: Move, now: Duration) {
@@ -294,7 +296,7 @@ pub fn Switcher.acknowledge(edit self, name: Text, ticket: Ticket, now: Duration
   was_closing = @roster.state_of(name).is_closing()
   @roster.apply(name, :acknowledged(ticket), :acknowledged(ticket), now)
   if was_closing and @roster.state_of(name).is_safe() {
-    @roster.apply(name, :exited, :delayed_close, now)
+    @roster.apply(name, :ended, :delayed_close, now)
   }
 }
 
@@ -321,8 +323,8 @@ pub fn Switcher.declare(edit self, name: Text, work: Work?, now: Duration) {
 }
 
 // Saves, turns and rests end when their time is up and no sooner, and a turn is one allowance long.
-spec fn follows_the_clock(was: Roster, apps: Roster, name: Str, now: Duration) -> Bool {
-  state = apps.state_of(name)
+spec fn follows_the_clock(was: Roster, roster: Roster, name: Str, now: Duration) -> Bool {
+  state = roster.state_of(name)
   policy = was.policy
   match was.state_of(name) {
     :saving(save) if now >= save.deadline => state == frozen_as(:unsaved, now)
@@ -371,19 +373,19 @@ pub fn Switcher.tick(edit self, now: Duration) {
 }
 
 // No other app leaves the screen, or has its work, its save, its turn or its rest disturbed.
-spec fn spares_the_others(was: Roster, apps: Roster, name: Str) -> Bool {
+spec fn spares_the_others(was: Roster, roster: Roster, name: Str) -> Bool {
   every other: Text {
     before = was.state_of(other)
-    state = apps.state_of(other)
+    state = roster.state_of(other)
     is_undisturbed = state == before or (before is :shown(_) and state is :shown(_))
-    other == name or (is_undisturbed and apps.work_of(other) == was.work_of(other))
+    other == name or (is_undisturbed and roster.work_of(other) == was.work_of(other))
   }
 }
 
-spec fn ends_alone(was: Roster, apps: Roster, name: Str) -> Bool {
-  apps.state_of(name) is :closed
-    and apps.work_of(name) is none
-    and spares_the_others(was, apps, name)
+spec fn ends_alone(was: Roster, roster: Roster, name: Str) -> Bool {
+  roster.state_of(name) is :closed
+    and roster.work_of(name) is none
+    and spares_the_others(was, roster, name)
 }
 
 pub fn Switcher.note_exit(edit self, name: Text, ending: Ending, now: Duration) {
@@ -428,7 +430,7 @@ pub fn Switcher.close(edit self, name: Text, now: Duration) {
     :closed => fail Refusal.not_running(name)
     :frozen(_) | :background(_) => {
       if not state.is_safe() { fail Refusal.not_saved(name) }
-      @roster.apply(name, :exited, :close_of(name), now)
+      @roster.apply(name, :ended, :close_of(name), now)
     }
     :shown(_) | :saving(_) => {
       @screen = @screen.without(name)
@@ -449,24 +451,24 @@ pub fn Switcher.make_room(edit self, newcomer: Text, now: Duration) {
   }
 
   if not @roster.has_room() and room.choose_victim(@roster) is some(victim) {
-    @roster.apply(victim, :exited, :room_for(newcomer), now)
+    @roster.apply(victim, :ended, :room_for(newcomer), now)
   }
 }
 
 // Each app is exactly as it was, with its deadline, turn or rest, or was safe and has ended.
-spec fn only_evicts(was: Roster, apps: Roster) -> Bool {
+spec fn only_evicts(was: Roster, roster: Roster) -> Bool {
   every name: Text {
-    identical(apps.apps.get(name), was.apps.get(name))
-      or (is_recorded_as(was.state_of(name), :saved) and apps.state_of(name) is :closed)
+    identical(roster.apps.get(name), was.apps.get(name))
+      or (is_recorded_as(was.state_of(name), :saved) and roster.state_of(name) is :closed)
   }
 }
 
 // No safe app is left that should have gone before one that was evicted.
-spec fn evicts_in_order(was: Roster, apps: Roster) -> Bool {
+spec fn evicts_in_order(was: Roster, roster: Roster) -> Bool {
   every gone, evicted in was.apps {
     every name, kept in was.apps {
-      if evicted.state is not :closed and apps.state_of(gone) is :closed {
-        not (is_recorded_as(apps.state_of(name), :saved)
+      if evicted.state is not :closed and roster.state_of(gone) is :closed {
+        not (is_recorded_as(roster.state_of(name), :saved)
           and room.goes_before(name, kept, gone, evicted))
       }
     }
@@ -502,7 +504,7 @@ pub fn Switcher.set_limit(edit self, limit: AppLimit?, now: Duration) {
 
       prove room.choose_victim(@roster) is not none
       victim = room.choose_victim(@roster) else panic("enough apps are safe")
-      @roster.apply(victim, :exited, :lower_limit(most), now)
+      @roster.apply(victim, :ended, :lower_limit(most), now)
     }
   }
 
@@ -516,7 +518,7 @@ fn Switcher.end(edit self, name: Text, cause: Cause, now: Duration) {
   claim ends_alone(old @roster, @roster, name)
 
   @screen = @screen.without(name)
-  @roster.apply(name, :exited, cause, now)
+  @roster.apply(name, :ended, cause, now)
   arrange(edit @roster, @screen, cause, now)
 }
 
@@ -533,59 +535,60 @@ pub fn Switcher.next_due(self) -> Duration? {
 pub fn Switcher.take_transitions(edit self) -> List<Transition> { @roster.take_transitions() }
 
 // The policy and each app's work are the same, and no ticket is up for reuse.
-spec fn keeps_the_terms(was: Roster, apps: Roster) -> Bool {
-  apps.policy == was.policy and every name: Text {
-    apps.work_of(name) == was.work_of(name)
-      and apps.last_ticket_of(name) >= was.last_ticket_of(name)
+spec fn keeps_the_terms(was: Roster, roster: Roster) -> Bool {
+  roster.policy == was.policy and every name: Text {
+    roster.work_of(name) == was.work_of(name)
+      and roster.last_ticket_of(name) >= was.last_ticket_of(name)
   }
 }
 
 // Gives each app its role on the screen, and sends the rest away. The app that gets the focus goes
 // last, when nobody else has it.
-fn arrange(edit apps: Roster, screen: Screen, cause: Cause, now: Duration) {
-  proved require apps.is_up_to_date(now)
+fn arrange(edit roster: Roster, screen: Screen, cause: Cause, now: Duration) {
+  proved require roster.is_up_to_date(now)
 
   // Only the app that gets the focus may be new, and only if there's room for it.
-  proved require if (screen.overlay else screen.front) is some(top) { fits(apps, top) }
+  proved require if (screen.overlay else screen.front) is some(top) { fits(roster, top) }
   proved require if screen.overlay is not none and screen.front is some(front) {
-    apps.state_of(front) is not :closed
+    roster.state_of(front) is not :closed
   }
 
-  claim if (screen.overlay else screen.front) is some(top) and (old apps).state_of(top) is :closed {
-    open_count(apps.apps) == open_count(old apps.apps) + 1
+  claim if (screen.overlay else screen.front) is some(top)
+      and (old roster).state_of(top) is :closed {
+    open_count(roster.apps) == open_count(old roster.apps) + 1
   } else {
-    open_count(apps.apps) == open_count(old apps.apps)
+    open_count(roster.apps) == open_count(old roster.apps)
   }
 
-  claim every name: Text { follows_the_screen(old apps, apps, name, screen, now) }
-  claim keeps_the_terms(old apps, apps)
+  claim every name: Text { follows_the_screen(old roster, roster, name, screen, now) }
+  claim keeps_the_terms(old roster, roster)
 
-  names = apps.apps.keys()
+  names = roster.apps.keys()
   for at, name in names {
     invariant every other: Text {
-      apps.state_of(other).role() is none
+      roster.state_of(other).role() is none
         or screen.role_of(other) is not none
         or names[at..].has(other)
     }
 
-    invariant apps.is_up_to_date(now)
-    invariant open_count(apps.apps) == open_count(old apps.apps)
-    invariant keeps_the_terms(old apps, apps)
+    invariant roster.is_up_to_date(now)
+    invariant open_count(roster.apps) == open_count(old roster.apps)
+    invariant keeps_the_terms(old roster, roster)
     invariant every other: Text {
       if screen.role_of(other) is not none or names[at..].has(other) {
-        apps.state_of(other) == (old apps).state_of(other)
+        roster.state_of(other) == (old roster).state_of(other)
       } else {
-        follows_the_screen(old apps, apps, other, screen, now)
+        follows_the_screen(old roster, roster, other, screen, now)
       }
     }
 
-    if screen.role_of(name) is none { apps.apply(name, :leave, cause, now) }
+    if screen.role_of(name) is none { roster.apply(name, :leave, cause, now) }
   }
 
   if screen.overlay is some(overlay) {
-    if screen.front is some(front) { apps.apply(front, :show(:covered), cause, now) }
-    apps.apply(overlay, :show(:overlay), cause, now)
+    if screen.front is some(front) { roster.apply(front, :show(:covered), cause, now) }
+    roster.apply(overlay, :show(:overlay), cause, now)
   } else if screen.front is some(front) {
-    apps.apply(front, :show(:foreground), cause, now)
+    roster.apply(front, :show(:foreground), cause, now)
   }
 }
