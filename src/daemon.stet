@@ -1,4 +1,6 @@
 // The event loop, which joins the rules to the socket, the processes and the clock.
+part commands, starting
+
 import children
 import sockets
 import tasks
@@ -53,14 +55,6 @@ spec fn is_the_time_after_reports(now: Duration) -> Bool {
 
 spec fn was_reported(name: Text, report: Report) -> Bool {
   last Processes.handle_events returned reports and reports.has((name, report))
-}
-
-spec fn was_requested(request: Request) -> Bool {
-  last Clients.next_request returned found and found is some((_, latest)) and latest == request
-}
-
-spec fn was_asked_to_show(name: Text) -> Bool {
-  was_requested(:play(:launch(name))) or was_requested(:play(:overlay(name)))
 }
 
 // The apps have been sent their notices and listened to, and their times have been checked.
@@ -243,241 +237,6 @@ fn Daemon.handle_reports(edit self) {
   }
 
   @carry_out()
-}
-
-// Each round serves one command, so that a burst of them doesn't hold up the apps.
-fn Daemon.handle_request(edit self) {
-  claim if (old self).is_caught_up() { @is_caught_up() }
-  claim Daemon.respond.calls.size <= 1
-
-  // It only does what the command says.
-  claim before Daemon.switch(_, move) { was_requested(:play(move)) }
-  claim before Daemon.close(_, name) { was_requested(:close(name)) }
-  claim before Daemon.kill(_, name) { was_requested(:kill(name)) }
-  claim before Daemon.set_limit(_, limit) { was_requested(:set_limit(limit)) }
-  claim before Daemon.make_room(_, name) { was_asked_to_show(name) }
-  claim before Daemon.start(_, name) { was_asked_to_show(name) }
-
-  (client, request) = @clients.next_request() else return
-  lines = @respond(request) catch e {
-    @clients.refuse(client, match e {
-      Refused(refused) => refused.reason
-      Refusal(refusal) => refusal.message()
-      CannotStart(failure) => "can't start the app: {failure.reason}"
-    })
-
-    return
-  }
-
-  @clients.answer(client, lines)
-}
-
-fn Daemon.respond(edit self, request: Request) -> Text {
-  match request {
-    :play(move) => @start_and_switch(move)
-    :close(name) => @close(name)
-    :kill(name) => @kill(name)
-    :input(button) => @send_input(button)
-    :set_limit(limit) => @set_limit(limit)
-    :show_limit => return "limit: {limit_text(@switcher.roster.policy.max_apps)}\n"
-    :status => return status.text(@switcher, @processes)
-    :timeline => return @timeline.text()
-  }
-
-  ""
-}
-
-fn Daemon.refuse_if_stopping(self) {
-  if @is_stopping() { fail Refused { reason: "the daemon is stopping" } }
-}
-
-fn Daemon.close(edit self, name: Text) {
-  claim before Switcher.close(_, given, now) { given == name and is_the_time(now) }
-
-  @refuse_if_stopping()
-  now = @check_time()
-  @switcher.close(name, now)
-  @carry_out()
-}
-
-fn Daemon.kill(edit self, name: Text) {
-  claim before Switcher.kill(_, given, now) { given == name and is_the_time(now) }
-
-  @refuse_if_stopping()
-  now = @check_time()
-  @switcher.kill(name, now)
-  @carry_out()
-}
-
-fn Daemon.set_limit(edit self, limit: AppLimit?) {
-  claim before Switcher.set_limit(_, given, now) { given == limit and is_the_time(now) }
-  claim if (old self).is_caught_up() { @is_caught_up() }
-
-  // By the reply `ok`, it's the limit and the processes fit. A refusal leaves the old one.
-  spec old_limit = old @switcher.roster.policy.max_apps
-  claim @switcher.roster.policy.max_apps == if succeeds { limit } else { old_limit }
-  claim if succeeds { @processes.fit_within(limit) }
-
-  // The timeline gets a line just if the limit changed.
-  claim Timeline.add_limit.calls.size == if succeeds and limit != old_limit { 1 } else { 0 }
-  claim before Timeline.add_limit(_, _, from, to) { from == old_limit and to == limit }
-
-  @refuse_if_stopping()
-  was = @switcher.roster.policy.max_apps
-  now = @check_time()
-  @switcher.set_limit(limit, now)
-  if limit != was { @timeline.add_limit(now, was, limit) }
-  @carry_out()
-
-  // The limit holds from the reply onward, so apps that were ended have to be gone by then.
-  @wait_for_processes(running => running.fit_within(limit))
-}
-
-// Carries out a player's move. If that names a closed app, its process starts before the `switch`,
-// so that the screen doesn't change if it can't. An app that gets no room is left to wait for some.
-fn Daemon.start_and_switch(edit self, move: Move) {
-  @refuse_if_stopping()
-  if @switcher.roster.newcomer(move) is some(name) {
-    if not @switcher.roster.has_room() {
-      @check_program(name)
-      @make_room(name)
-    }
-
-    if @switcher.roster.has_room() { @start(name) }
-  }
-
-  @switch(move)
-}
-
-fn Daemon.start_waiting_app(edit self) {
-  claim if (old self).is_caught_up() { @is_caught_up() }
-
-  // Nothing is evicted or started for a wait that's over.
-  claim before Daemon.make_room(_, given) { given == old @switcher.waiting?.name }
-  claim before Daemon.start(_, given) { given == old @switcher.waiting?.name }
-
-  claim before Switcher.finish_wait(_, now) {
-    Daemon.start returned _
-      and after Daemon.start returned _ { Daemon.now called }
-      and last Daemon.now returned now
-  }
-
-  claim before Switcher.fail_wait(_, _, now) {
-    Daemon.start failed _ and last Daemon.now returned now
-  }
-
-  name = @switcher.ready_to_start() else return
-  @make_room(name)
-  @start(name) catch failure {
-    @switcher.fail_wait(failure.reason, @now())
-    @carry_out()
-    return
-  }
-
-  now = @check_time()
-  @switcher.finish_wait(now)
-  @carry_out()
-}
-
-// Like a load, this takes as long as the disk does, and the other apps carry on.
-fn Daemon.check_program(edit self, name: Text) {
-  folder = copy @apps_folder
-  (_, problem) = tasks.race(() => @tend_apps(), () => loader.why_not_executable(folder, name))
-  @handle_reports()
-  if problem is some(failure) { fail failure }
-}
-
-fn Daemon.make_room(edit self, newcomer: Text) {
-  claim before Switcher.make_room(_, given, now) { given == newcomer and is_the_time(now) }
-
-  now = @check_time()
-  @switcher.make_room(newcomer, now)
-  @carry_out()
-}
-
-// However long the program takes to load, the other apps carry on. Only other commands wait.
-fn Daemon.start(edit self, name: Text) {
-  // An answer that came meanwhile gets to the rules before the move does.
-  claim after Processes.wait returned _ { Daemon.handle_reports called }
-  claim @is_caught_up()
-  claim keeps_the_room(old @switcher, @switcher)
-
-  // It only loads once the apps that were ended to make way for it are really gone.
-  claim before loader.load(_, loaded, _) {
-    last Processes.can_add(_, asked, limit) returned true
-      and asked == loaded
-      and limit == old @switcher.roster.policy.max_apps
-      and has_added_no_app()
-  }
-
-  deadline = Clock.monotonic() + loader.max_load_time
-  limit = @switcher.roster.policy.max_apps
-  @handle_reports()
-  @wait_for_processes(running => running.can_add(name, limit))
-
-  folder = copy @apps_folder
-  time_left = deadline - Clock.monotonic()
-  (_, loaded) = tasks.race(() => @tend_apps(), () => loader.load(folder, name, time_left))
-  @handle_reports()
-  started = take loaded else {
-    @processes.add_stuck_load(name)
-    fail CannotStart { reason: "it didn't load in time" }
-  }
-
-  @processes.add(name, started)
-}
-
-// Tends the apps until enough of the ended ones' processes have gone.
-fn Daemon.wait_for_processes(edit self, are_few_enough: fn(Processes) -> Bool) {
-  proved require @is_caught_up()
-
-  while not are_few_enough(@processes) {
-    invariant keeps_the_room(old @switcher, @switcher)
-
-    @wait(:apps_only)
-    @handle_reports()
-  }
-}
-
-// Runs until it's canceled, and leaves the reports that its last wait found for the caller.
-fn Daemon.tend_apps(edit self) {
-  while not tasks.is_canceled() {
-    invariant keeps_the_room(old @switcher, @switcher)
-
-    @handle_reports()
-    @wait(:apps_only)
-  }
-}
-
-// Returns the time for a command. A deadline may have passed since the time was last checked.
-fn Daemon.check_time(edit self) -> Duration {
-  claim before Switcher.tick(_, now) { is_the_time(now) }
-
-  now = @now()
-  @switcher.tick(now)
-  @carry_out()
-  now
-}
-
-// Only changes the screen. It neither starts an app nor evicts one.
-fn Daemon.switch(edit self, move: Move) {
-  claim before Switcher.play(_, given, now) { given == move and is_the_time(now) }
-
-  now = @check_time()
-  @switcher.play(move, now)
-  @carry_out()
-}
-
-fn Daemon.send_input(edit self, button: Str) {
-  // A button press only goes to the one app that has the focus.
-  claim before Processes.send_input(_, name, _) {
-    (old @switcher.roster).state_of(name).has_focus()
-  }
-
-  name = @switcher.focus() else fail Refused { reason: "no app has the focus" }
-  if not @processes.send_input(name, button) {
-    fail Refused { reason: "{name} isn't reading its input" }
-  }
 }
 
 fn Daemon.carry_out(edit self) {
