@@ -167,6 +167,9 @@ fn Daemon.now(self) -> Duration {
 type Awaited = apps_and_commands | apps_only
 
 fn Daemon.time_to_sleep(self, awaited: Awaited) -> Duration {
+  // No transition is left waiting while the daemon sleeps.
+  proved require @is_caught_up()
+
   // The last command may have left room for the waiting app.
   if awaited is :apps_and_commands and @switcher.ready_to_start() is not none { return 0s }
   if @switcher.next_due() is some(due) { due - @now() } else { forever }
@@ -175,7 +178,6 @@ fn Daemon.time_to_sleep(self, awaited: Awaited) -> Duration {
 // Sleeps until there's something to do. Replies go out either way, since a waiting app may load
 // right after the command that made room for it.
 fn Daemon.wait(edit self, awaited: Awaited) {
-  // No transition is left waiting while the daemon sleeps.
   proved require @is_caught_up()
 
   claim Processes.wait called
