@@ -57,8 +57,8 @@
 
 ### Commands
 - Commands are carried out one at a time. While an app loads, or `limit N` waits for processes to go,
-  other commands and a signal to stop wait too. The screen doesn't change for the new app until it
-  has loaded, and saves and turns keep their times.
+  other commands and a signal to stop wait too, and not always in the order that they came. The
+  screen doesn't change for the new app until it has loaded, and saves and turns keep their times.
 - The time that a launch waits for an ended app's processes counts toward its 30s to load.
 - The apps folder isn't looked at until a launch, so the daemon starts even if it's missing.
 - An app's name has only ASCII letters, digits, `-`, `_` and `.`, and doesn't begin with a dot.

@@ -1,10 +1,13 @@
 # Switcher
-A Linux daemon for trying out a console's app switching with ordinary processes. It tells a
-departing app to save, waits a bounded time, and freezes its process group with SIGSTOP. Music and
-downloads earn brief turns in the background, and a timeline shows each transition.
+Switcher is a Linux daemon that lets a console's system team try out app switching with ordinary
+processes. When the player leaves an app, the daemon tells it to save, waits a bounded time, and
+freezes its process group with SIGSTOP. Music and downloads earn brief turns in the background, and
+a timeline shows each transition.
 
 ## Try it
-`stet build` writes the program to tmp/main. Each program in the `--apps` folder is an app.
+Run `stet build`, which writes the program to tmp/main, and then run these commands from the
+project's top folder. They start the daemon, switch among three of the example apps, and print the
+timeline. Each program in the `--apps` folder is an app.
 
 ```sh
 tmp/main serve --apps examples/apps &
@@ -21,7 +24,8 @@ sleep 3
 tmp/main timeline
 kill $!
 ```
-The timeline has the seconds since the daemon started, the app, the transition and the reason:
+Each line of the timeline has the seconds since the daemon started, the app, the transition and the
+reason. These are five of its lines, though your times will differ a little:
 ```text
     1.012  game        foreground -> saving                  home, so save 1 is due in 2s
     1.014  game        saving -> foreground                  launch game, which cut save 1 short
@@ -47,8 +51,9 @@ The timeline has the seconds since the daemon started, the app, the transition a
 
 The socket is ./switcher.sock, unless you pass `--socket PATH`. The exit code is 1 if a command is
 refused or the daemon can't start, 2 for a wrong command line, and 3 if the daemon doesn't answer
-within 30s, or about 65s for `launch` and `overlay`. To use the socket directly, send one command as
-a line, and read to the end. The last line is `ok` or `error: REASON`, however long that takes.
+within 30s, or about 65s for `launch` and `overlay`. After a 3, the command may still be carried out.
+To use the socket directly, send one command as a line, and read to the end. The last line is `ok`
+or `error: REASON`, however long that takes.
 
 An app that hasn't loaded after about 30s is given up. Its launch is refused with `can't start the
 app: it didn't load in time`, and the screen stays as it was. That load never starts it later.
@@ -101,7 +106,7 @@ and nothing changes: let the others save, or close or kill them, and try again. 
 room starts a waiting app, but brings back none that was evicted.
 
 The timeline shows each change as in `(limit)  3 -> 2`, and then each app that was `evicted to lower
-the limit to 2`. The limit can't be set or lifted while the daemon is stopping.
+the limit to 2`. The limit can't be set or lifted once the daemon has begun to stop.
 
 ## Writing an app
 An app reads notices on its standard input and writes reports on its standard output, a line each.
@@ -135,91 +140,112 @@ that the reader has gone. What can't be delivered is dropped, with no mark in th
 - what's still waiting if the daemon is killed
 
 ## What's proved
-These are proved of the states that the daemon records, for any events at any times. An answer
-counts from when the daemon reads it, so one that an app wrote in time can still be late.
-- At most one app has the input focus, even in the middle of a switch.
-- An app is only recorded as saved if it answered its current save before the deadline, and such an
-  answer always counts. A miss stays on record until the app is back on the screen or ends.
-- A departing app has the whole save time, unless it answers, exits, is killed or is brought back.
-- An app that's on the screen is never saving or frozen, and no answer, report of work or timer
-  takes it off the screen.
-- A turn only starts after a whole rest, and is set to last exactly one allowance. It only ends
-  early if the app gives up that work, ends or is brought back.
-- Nothing extends a turn or a save, and one that's overdue ends at the next check of the time.
+The main promises are proved of the states that the daemon records, for any events at any times.
+"Limits" says where real processes can differ from that record.
+1. **At most one app has the input focus,** even in the middle of a switch.
+2. **An app that misses its deadline is never recorded as saved.** Only an answer to its current save
+   that's read before the deadline counts, and such an answer always does. A miss stays on record
+   until the app is back on the screen or ends.
+3. **A late answer can't freeze an app that has returned.** An app on the screen is never saving or
+   frozen, and no answer, report of work or timer takes it off the screen.
+4. **Background time can't be banked.** A turn only starts after a whole rest, and is set to last
+   exactly one allowance.
+5. **`close` and eviction only end an app that's off the screen and made its latest save in time.**
+6. **No more apps are open than the limit allows,** even in the middle of a switch.
+
+These finer rules are proved in the same way:
+- A departing app has its whole save time unless it answers, ends or is brought back. A turn only
+  ends early if the app gives up that work, ends or is brought back. Nothing extends either, and one
+  that's overdue ends at the next check of the time.
 - Every change of state is recorded, and no change is recorded that didn't happen.
-- Neither `close` nor an eviction ends an app unless it's off the screen and made its latest save in
-  time. What it did in its turns since that save can still be lost.
 - `kill` ends any app that's open. Ending an app sends no other off the screen.
-- No more apps are open than the limit allows, even in the middle of a switch. An app is only evicted
-  for another at that limit, and it's the first safe one in the order under "Making room".
-- A new limit evicts just as many apps as are over it, in that order. Every other app keeps its state,
-  and its deadline, turn or rest. It's only refused if too few are safe, and then changes nothing.
+- An app is only evicted for another at the limit, and it's the first safe one in the order under
+  "Making room". A new limit evicts just as many as are over it, in that order, and leaves the rest as
+  they were. It's only refused if too few are safe, and then changes nothing.
 - A close or a wait that was called off or given up never takes effect later. A wait is given up at
   the first check of the time that finds no room, and no app safe or saving.
 
-These are proved of how the daemon acts on those rules:
-- It uses the times from the command line, and the limit from there until a `limit` command changes
-  it. Each change of the limit adds one line of its own to the timeline.
-- It only acts on answers that it has read, and it reads the clock afresh after reading them or
-  starting an app.
-- It only switches apps, or does a `close`, a `kill` or an eviction, for a client's command, for the
-  app that's waiting, or to go home after a signal to stop.
-- A save or a turn that's overdue is ended before any switch, report or exit is acted on.
-- Between any two commands, it listens to the apps and checks their times.
-- Before it sleeps, each change of state has been carried out and added to the timeline, once and in
-  order. The timeline only drops its oldest line, when it's full, and counts it.
-- Unless it has exited, an app is sent SIGSTOP when it's recorded as frozen, and at no other time. It's
-  sent SIGCONT when it's thawed. Each signal is addressed to its whole process group.
+The daemon is also proved to follow that record:
+- It uses the command line's times, and its limit until a `limit` command changes that. It only
+  switches, closes, kills or evicts for a client's command, for the waiting app, or to go home after
+  a signal to stop.
+- It only acts on answers that it has read, and reads the clock afresh after that or after starting an
+  app. It ends overdue saves and turns before it acts on a switch, a report or an exit, and it listens
+  to the apps and checks their times between any two commands.
+- Before it sleeps, it has carried out each change of state and added it to the timeline, once and in
+  order. Each change of the limit adds one line too. The timeline only drops its oldest line, when
+  it's full, and counts it.
+- Unless an app has exited, its whole process group is sent SIGSTOP just when it's recorded as frozen,
+  and SIGCONT when it's thawed. It's only labeled `frozen/saved` or `background/saved` if it's
+  recorded as saved.
 - An app only starts to load if the daemon counts fewer apps with processes than the limit, and
   `limit N` only succeeds once it counts at most N.
-- A state is only labeled `frozen/saved` or `background/saved` if it's recorded as saved.
-- A button press is only sent to the app that has the focus.
-- An app's standard streams are pipes, and never the daemon's own.
+- A button press is only sent to the app that has the focus. An app's standard streams are pipes, and
+  never the daemon's own.
 
-The proofs don't cover the operating system, or reading and writing text. These are only tested:
-- reading the options and their defaults, the commands and the apps' reports
-- that every command and report is acted on, and each report is credited to the app that made it
-- how long the daemon sleeps, that it keeps time while an app loads, and so when each signal really
-  comes
-- that a load is given up in time, is answered and leaves nothing behind
-- that a name leads to the right process, and that the kernel stops its group
-- that an app's exit is noticed whoever holds its streams, and that an open app's processes aren't
-  killed by mistake
-- that an ended app's processes all die, that they're counted until then, and that nothing more is
-  heard from them
-- that a name is an executable file before an app is evicted for it, and that a waiting app starts
-  as soon as it can
-- that the log gets the apps' errors, and that its reader holds nothing up
-- the socket, the notices, the rest of the timeline's and the status's text, and stopping the daemon
+## What's only tested
+The proofs don't cover the operating system, or reading and writing text. The rest is tested against
+a model, with simulated apps and time, and with real processes whose states are read from /proc.
+- The options, their defaults, the commands and the apps' reports are read correctly. Every command
+  and report is acted on, and each report is credited to the app that made it.
+- The daemon wakes on time, and keeps time while an app loads, so each signal comes when it should.
+- A name leads to the right process, and the kernel stops its group.
+- A load that stalls is given up in time, is answered and leaves nothing behind.
+- An app's exit is noticed whoever holds its streams, and an open app's processes aren't killed by
+  mistake. An ended app's processes all die, are counted until then, and aren't heard from again.
+- A name is an executable file before an app is evicted for it, and a waiting app starts as soon as it
+  can.
+- The log gets the apps' errors, and its reader holds nothing up.
+- The socket, the notices, the rest of the timeline's and the status's text, and stopping the daemon
+  work as described.
 
-The tests use a model, simulated apps and time, and real processes whose states are read from /proc.
-slow/big_app.py takes every core, so it's run by hand.
 That the command line's times are at least 1ms, and any limit at least 1, is checked at run time.
 
 ## Limits
-What really happens can differ from what's recorded:
-- It isn't a sandbox. A process isn't held frozen if it leaves its app's group, or if anything sends
-  it SIGCONT, even its own timer. An app that reads the daemon's terminal is ended without a save.
+### Saves and turns
+- Closing or evicting an app loses what it did in its turns since its save, unless it has stored that
+  itself.
+- An answer counts from when the daemon reads it, so one that an app wrote in time can still be late.
 - While the daemon is busy, a turn or a save can overrun, and an answer can be read too late to
   count. That lasts as long as it takes to wake, to put one reply together, or to evict apps for a
   lower limit (about 0.25s for 2,000 of them).
+- Two kinds of log can hold up the daemon, and so cost a save: a file on a stalled disk, and a
+  terminal that's set to stop background jobs that write to it (`stty tostop`). "The log" says what
+  any log can miss.
+
+### Processes
+- The daemon isn't a sandbox. A process isn't held frozen if it leaves its app's group, or if anything
+  sends it SIGCONT, even its own timer.
+- An app that reads the daemon's terminal is ended without a save.
 - A load is stopped by killing it. If its file comes back at that very moment, the app may run for an
   instant. If a disk stalls so badly that a file can't even be looked up, the whole daemon waits.
-- Two kinds of log can still hold up the daemon, and so cost a save: a file on a stalled disk, and a
-  terminal that's set to stop background jobs that write to it (`stty tostop`).
 - An app that exits is closed at once, unless it leaves a helper that's slow to die. Then it's closed
   just over 1s after its exit, since Stet's library keeps the exit code back for that long.
 - An ended app's process stops counting toward the limit after about 10s, even if it's still there.
   Until then, if several apps are slow to die at once, one may be kept waiting for another's
   processes, and be named in the log for them.
+- Each app is watched by another process that runs the daemon's program, and kills the app's helpers
+  if the daemon dies. So `kill -9` of every process that `pidof` finds for the program leaves those
+  helpers running. SIGTERM leaves nothing behind.
+
+### Commands
 - A command that exited with 3 may still be carried out later, once the daemon gets to it.
 - A command that's sent during a load, on a connection opened before it, can be carried out although
   a signal to stop came first.
-- Each app is watched by another process that runs the daemon's program, and kills the app's helpers
-  if the daemon dies. So `kill -9` of every process that `pidof` finds leaves those helpers running.
 
 ## The code
-The rules are in src/app.stet (one app), src/roster.stet (all of them), src/room.stet (whom to
-evict) and src/switcher.stet (the screen, closing, waiting and the limit). src/daemon.stet joins them
-to the socket (src/clients.stet), the processes (src/processes.stet, src/orphans.stet) and the log
-(src/log.stet).
+NOTES.md has the rules that must always hold, and the finer ones that this page leaves out.
+
+| In src | What it has |
+|-|-|
+| app, roster, room, switcher | The rules for one app, for all of them, for whom to evict, and for the screen, closing, waiting and the limit. They do no input or output |
+| daemon, commands, starting | The event loop, which joins the rules to everything else. They're three parts of one module |
+| loader, processes, orphans | Starting an app's program, signaling its processes, and waiting for them to go |
+| protocol, error_lines, log | An app's notices, reports and errors, and the daemon's log |
+| timeline, status, shutdown | What the daemon tells its user about the apps |
+| main, remote, clients, requests | The command line, the two sides of the socket, and the commands on it |
+
+`stet prove` checks the claims. `stet test` runs the tests beside each module, the model in
+src/model.tests, and the whole daemon with simulated apps in src/scenes. With `--scripts` it also
+runs the scripts in test/, which use real processes and need ptrace. slow/big_app.py takes every
+core, so it's run by hand, as its first lines say.
