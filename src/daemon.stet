@@ -229,6 +229,8 @@ fn Daemon.handle_reports(edit self) {
   @switcher.tick(now)
   for (name, report) in reports {
     invariant @switcher.roster.is_up_to_date(now)
+
+    // A report may end an app, but never opens one.
     invariant keeps_the_room(old @switcher, @switcher)
 
     match report {
